@@ -1,0 +1,3 @@
+# Mine records
+
+An HTTP service for a mines inspectorate, which keeps its data in Postgres. SPEC.md says what it is for.
