@@ -1,0 +1,34 @@
+import keys
+import server/scenarios { anonymous }
+import ./office { admin, hire, with_server }
+
+with scenarios, Keys, keys.KeyChecks = office.fake_keys()
+
+test "an admin adds an account, and a stranger can't" {
+  with_server(() => {
+    body = `{"name":"Ann","role":"inspector"}`
+    expect admin().post("/accounts", body).int_at("id") == 2
+    expect anonymous().post("/accounts", body).status() == 401
+    expect admin().post("/accounts", `{"name":" ","role":"inspector"}`).status() == 400
+  })
+}
+
+test "a token works until it's replaced or revoked" {
+  with_server(() => {
+    (ann, bo) = (hire("ann", :admin), hire("bo", :admin))
+    expect ann.get("/accounts").int_at("items.size") == 3
+    expect admin().post("/accounts/2/token", "").status() == 201
+    expect ann.get("/accounts").status() == 401
+
+    expect bo.get("/accounts").status() == 200
+    expect admin().delete("/accounts/3/token").status() == 204
+    expect bo.get("/accounts").status() == 401
+    expect admin().post("/accounts/99/token", "").status() == 404
+  })
+}
+
+test "only an admin hands out tokens" {
+  with_server(() => {
+    expect hire("sam", :supervisor).post("/accounts/1/token", "").status() == 403
+  })
+}
