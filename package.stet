@@ -6,5 +6,5 @@ limits src/main.stet
   may connect to $DATABASE_URL
 
   // Plain SQL could reach any row, so these files say which rows a statement can reach.
-  only src/access may use server/tables
+  only src/access, src/ledger, src/records may use server/tables
   nobody may use db.unchecked

@@ -1,5 +1,6 @@
-// The tables.
+// The tables. A record has the id of its entry in the ledger, and is never updated or deleted.
 import server/db
+import server/db_rules
 import server/idempotency_sql
 
 pub type Migrations {}
@@ -21,5 +22,31 @@ pub Migrations is db.Schema {
         insert into account (name, role) values ('admin', 'admin')
         """,
     ),
+    db.step(
+      "create_ledger",
+      """
+        create table ledger (last_id bigint not null);
+        insert into ledger values (0);
+        create table entry (
+          id bigint primary key,
+          kind text not null,
+          account_id bigint not null references account,
+          recorded_at timestamptz not null,
+          recorded_on date not null)
+        """,
+    ),
+    db_rules.on_update("entry_is_final", "entry", "false"),
+    db_rules.on_delete("entry_is_kept", "entry", "false"),
+    db.step(
+      "create_company",
+      """
+        create table company (
+          id bigint primary key references entry,
+          number text not null unique,
+          name text not null)
+        """,
+    ),
+    db_rules.on_update("company_is_final", "company", "false"),
+    db_rules.on_delete("company_is_kept", "company", "false"),
   ]
 }

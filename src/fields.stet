@@ -1,9 +1,17 @@
 // The values that many requests and replies share.
 import json { Json }
 import sql { Row }
+import time { Date }
 import server/owned
 
 pub type Name = Text where not it.is_blank() and it.char_count() <= 200, "needs 1 to 200 characters"
+
+// An official number, such as 46-01437. It has one spelling, so it can't be entered twice in two.
+pub type Number = Text
+  where 1 <= it.size <= 64 and it.bytes.all(byte => byte is 'A'..='Z' | '0'..='9' | '-' | '/'),
+    "needs 1 to 64 capital letters, digits, hyphens or slashes"
+
+pub type Day = Date where it.year >= 1000, "must be in the year 1000 or later"
 
 // The reply to a request that adds something.
 pub data Added is Json, Row { id: Int }

@@ -5,15 +5,20 @@ import cores
 import keys
 import settings
 import system
+import tzdata
 import server/config
 import server/db { Db }
 import server/http
 import ./access { Role }
 import ./accounts
 import ./database
+import ./entries
+import ./register
 
 fn add_routes(edit router: http.Router<Text>) {
   accounts.add_routes(edit router)
+  entries.add_routes(edit router)
+  register.add_routes(edit router)
   router.health("/healthz", () => true)
 }
 
@@ -27,18 +32,21 @@ pub fn main() {
     fail config.invalid("ADMIN_TOKEN", "it's under 16 bytes, so it could be guessed")
   }
 
+  // This decides which day is today.
+  time_zone = tzdata.load(Env.get("TIME_ZONE") else "UTC")
+    else fail config.invalid("TIME_ZONE", "it isn't a zone's name, such as Australia/Perth")
+
   http_config = http.Config { max_body: 65_536, staff_role: Int(Role.admin) }
 
   // Check the settings first, since a migration can't be undone.
   http_config.validate(host)
 
-  // Transactions behave as if they ran one at a time, across all copies of the server. So what a
-  // handler has checked is still true when it commits.
-  var opened = db.open_from_settings(db.all_serializable())
+  // Changes take turns by the ledger's lock, and each then has to see what the last one committed.
+  var opened = db.open_from_settings(db.all_read_committed())
   opened.migrate<database.Migrations>()
 
   cores.each(config.core_count(port), _ => {
-    with Db = opened {
+    with Db = opened, settings.Given = settings.give(time_zone) {
       http.serve(
         host,
         port,

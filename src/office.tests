@@ -3,7 +3,7 @@
 import json
 import keys { FakeKeys }
 import server/db { Schema }
-import server/scenarios { TestClient, as_user }
+import server/scenarios { Reply, TestClient, as_user }
 import server/test_db
 import ./access { Role }
 import ./database
@@ -16,7 +16,9 @@ pub fn fake_keys() -> FakeKeys {
   FakeKeys.with_keys([("DATABASE_URL", "".bytes), ("ADMIN_TOKEN", admin_token.bytes)])
 }
 
-pub fn with_server(scene: fn()) { test_db.run(main.main, database.Migrations.steps, scene) }
+pub fn with_server(settings: [Str] = [], scene: fn()) {
+  test_db.run(main.main, database.Migrations.steps, settings: settings, scene)
+}
 
 fn with_token(name: Str, token: Str) -> TestClient {
   as_user(name).with_header("authorization", "Bearer {token}")
@@ -29,4 +31,40 @@ pub fn hire(name: Str, role: Role) -> TestClient {
     .post("/accounts", json.object().put("name", name).put("role", role).finish())
     .int_at("id")
   with_token(name, admin().post("/accounts/{id}/token", "").text_at("token"))
+}
+
+// One person in each role that writes records.
+pub data Office {
+  inspector: TestClient,
+  registrar: TestClient,
+  officer: TestClient,
+  supervisor: TestClient,
+}
+
+pub fn with_office(scene: fn(Office)) {
+  with_server(() => scene(Office {
+    inspector: hire("ida", :inspector),
+    registrar: hire("reg", :registrar),
+    officer: hire("abe", :appeals_officer),
+    supervisor: hire("sue", :supervisor),
+  }))
+}
+
+// The id of what a request added.
+pub fn added(reply: Reply) -> Int {
+  expect reply.status() == 201
+  reply.int_at("id")
+}
+
+// A refusal's status and code, such as "409 number_taken".
+pub fn refusal(reply: Reply) -> Text { "{reply.status()} {reply.text_at("code")}" }
+
+pub fn listing(number: Str) -> Text {
+  json.object().put("number", number).put("name", "Name of {number}").finish()
+}
+
+pub fn Office.get(self, path: Str) -> Reply { @inspector.get(path) }
+
+pub fn Office.company(self, number: Str) -> Int {
+  added(@registrar.post("/companies", listing(number)))
 }

@@ -1,0 +1,97 @@
+// Every record is a numbered entry in one ledger, and is never changed. So what the inspectorate
+// knew at any time is the entries up to some number, and every read says which number that is.
+import error
+import json { Json }
+import settings
+import sql { Row }
+import time { Date }
+import zone { Zone }
+import server/db { Tx }
+import server/http { SignedIn }
+import server/row
+import server/tables
+import server/verbs
+import ./access { Role }
+import ./fields { Day }
+
+// What an entry records, and who may make one.
+pub table Kind | author: Role {
+  company      | :registrar
+}
+
+pub Kind is Json
+pub Kind is Row
+
+// One row, which has the last entry's number.
+type Counter {}
+Counter is tables.Shared { name = "ledger" }
+
+pub data Entry is Json, Row {
+  id: Int,
+  kind: Kind,
+  account_id: Int,
+  recorded_at: Moment,
+  recorded_on: Date,
+}
+
+Entry is tables.Shared { name = "entry" }
+
+// ## Reading
+
+// How things stood on the day `on`, going by the entries up to `as_of`.
+pub check Viewpoint { pub as_of: Int, pub on: Date }
+
+data Asked is http.Query { as_of: Int? = none, on: Day? = none }
+data Request { asked: Asked }
+
+// Anyone who is signed in may read. By default they see today, and with `as_of` alone they see the
+// day on which that entry was made.
+pub Viewpoint is verbs.Caller<Text> {
+  checks = []
+  fn admit(take _by: SignedIn<Text>, given: Request, edit tx: Tx) -> Viewpoint {
+    Asked { as_of, on } = given.asked
+    today = day_of(Clock.now())
+    if on is some(day) and day > today {
+      fail error.bad_request("`on` is in the future", code: "future_date")
+    }
+
+    if as_of is some(id) {
+      entry = tx.find<Entry>(Entry.rows(), id)
+        else fail error.bad_request("`as_of` isn't an entry", code: "unknown_entry")
+      return Viewpoint { as_of: id, on: on else entry.recorded_on }
+    }
+
+    Viewpoint {
+      as_of: row.required(tx.one<Int>("select last_id from {Counter.rows()}")),
+      on: on else today,
+    }
+  }
+}
+
+pub fn entries(view: Viewpoint) -> sql.Rows<Entry> {
+  Entry.rows().where("id <= {view.as_of}").read_only()
+}
+
+fn day_of(moment: Moment) -> Date { settings.Given<Zone>.get().to_local(moment).date }
+
+// ## Writing
+
+// The entry that a transaction is making. `view` is today, with all that has been entered.
+pub check Draft { pub id: Int, pub kind: Kind, pub view: Viewpoint }
+
+// Every change to the records starts here. The counter's row stays locked until the commit, so
+// changes take turns, what each has checked stays true, and entries are committed in order.
+pub fn begin(edit tx: Tx, caller: SignedIn<Text>, kind: Kind) -> Draft {
+  claim if succeeds { result.kind == kind and caller.role == Int(kind.author) }
+
+  if caller.role != Int(kind.author) { fail error.forbidden("that needs the role {kind.author}") }
+  account_id = caller.id.to_int() else panic("an account's id is a number")
+
+  id = row.required(
+    tx.execute_one<Int>("update {Counter.rows()} set last_id = last_id + 1 returning last_id")
+  )
+  now = Clock.now()
+  today = day_of(now)
+  tx.insert(Entry.rows(), Entry { id, kind, account_id, recorded_at: now, recorded_on: today })
+  Draft { id, kind, view: Viewpoint { as_of: id, on: today } }
+}
