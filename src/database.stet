@@ -48,5 +48,25 @@ pub Migrations is db.Schema {
     ),
     db_rules.on_update("company_is_final", "company", "false"),
     db_rules.on_delete("company_is_kept", "company", "false"),
+    db.step(
+      "create_mine",
+      """
+        create table mine (
+          id bigint primary key references entry,
+          number text not null unique,
+          name text not null);
+        create table operator_record (
+          id bigint primary key references entry,
+          mine_id bigint not null references mine,
+          operator_id bigint not null references company,
+          since date not null);
+        create index on operator_record (mine_id, since, id);
+        create index on operator_record (operator_id)
+        """,
+    ),
+    db_rules.on_update("mine_is_final", "mine", "false"),
+    db_rules.on_delete("mine_is_kept", "mine", "false"),
+    db_rules.on_update("operator_record_is_final", "operator_record", "false"),
+    db_rules.on_delete("operator_record_is_kept", "operator_record", "false"),
   ]
 }

@@ -17,6 +17,8 @@ import ./fields { Day }
 // What an entry records, and who may make one.
 pub table Kind | author: Role {
   company      | :registrar
+  mine         | :registrar
+  operator     | :registrar
 }
 
 pub Kind is Json

@@ -13,12 +13,14 @@ import ./access { Role }
 import ./accounts
 import ./database
 import ./entries
+import ./ownership
 import ./register
 
 fn add_routes(edit router: http.Router<Text>) {
   accounts.add_routes(edit router)
   entries.add_routes(edit router)
   register.add_routes(edit router)
+  ownership.add_routes(edit router)
   router.health("/healthz", () => true)
 }
 

@@ -68,3 +68,15 @@ pub fn Office.get(self, path: Str) -> Reply { @inspector.get(path) }
 pub fn Office.company(self, number: Str) -> Int {
   added(@registrar.post("/companies", listing(number)))
 }
+
+// A mine that this company has run since 2020.
+pub fn Office.mine(self, number: Str, operator_id: Int) -> Int {
+  id = added(@registrar.post("/mines", listing(number)))
+  _ = added(@sell(id, operator_id, "2020-01-01"))
+  id
+}
+
+pub fn Office.sell(self, mine_id: Int, buyer_id: Int, since: Str) -> Reply {
+  body = json.object().put("operator_id", buyer_id).put("since", since).finish()
+  @registrar.post("/mines/{mine_id}/operators", body)
+}

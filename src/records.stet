@@ -21,3 +21,25 @@ pub fn new_company(draft: Draft) -> Writable<Companies> {
 
   Companies.rows()
 }
+
+pub type Mines {}
+Mines is tables.Shared { name = "mine" }
+
+pub fn mines(view: Viewpoint) -> sql.Rows<Mines> { entered(Mines.rows(), view) }
+
+pub fn new_mine(draft: Draft) -> Writable<Mines> {
+  proved require draft.kind == :mine
+
+  Mines.rows()
+}
+
+pub type Operators {}
+Operators is tables.Shared { name = "operator_record" }
+
+pub fn operators(view: Viewpoint) -> sql.Rows<Operators> { entered(Operators.rows(), view) }
+
+pub fn new_operator(draft: Draft) -> Writable<Operators> {
+  proved require draft.kind == :operator
+
+  Operators.rows()
+}

@@ -15,3 +15,13 @@ test "a company is registered once, under one spelling of its number" {
     expect staff.inspector.post("/companies", listing("COAL")).status() == 403
   })
 }
+
+test "a mine is registered once" {
+  with_office(staff => {
+    pit = staff.mine("46-01437", staff.company("ACME"))
+    expect staff.get("/mines/{pit}").text_at("number") == "46-01437"
+    expect staff.get("/mines?number=46-01437").int_at("items.0.id") == pit
+    expect staff.get("/mines?number=46-0").int_at("items.size") == 0
+    expect refusal(staff.registrar.post("/mines", listing("46-01437"))) == "409 number_taken"
+  })
+}

@@ -1,0 +1,35 @@
+// Records that take effect on a day, and last until another takes over.
+import time { Date }
+
+pub trait Dated {
+  starts_on(self) -> Date
+  entry_id(self) -> Int
+}
+
+// The later start wins. Of two that start on one day, the later entry corrects the earlier.
+fn supersedes<T: Dated>(record: T, other: T) -> Bool {
+  record.starts_on() > other.starts_on()
+    or (record.starts_on() == other.starts_on() and record.entry_id() > other.entry_id())
+}
+
+// The records may be in any order.
+pub fn in_force<T: Dated + Copy + Equal>(records: [T], day: Date) -> T? {
+  claim (result is none) == every record in records { record.starts_on() > day }
+  claim if result is some(found) { records.has(found) and found.starts_on() <= day }
+  claim if result is some(found) {
+    every other in records {
+      other.starts_on() > day
+        or other.starts_on() < found.starts_on()
+        or (other.starts_on() == found.starts_on() and other.entry_id() <= found.entry_id())
+    }
+  }
+
+  var latest: T? = none
+  for record in records {
+    if record.starts_on() > day { continue }
+    if latest is some(best) and not supersedes(record, best) { continue }
+    latest = record
+  }
+
+  latest
+}
