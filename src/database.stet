@@ -68,5 +68,18 @@ pub Migrations is db.Schema {
     db_rules.on_delete("mine_is_kept", "mine", "false"),
     db_rules.on_update("operator_record_is_final", "operator_record", "false"),
     db_rules.on_delete("operator_record_is_kept", "operator_record", "false"),
+    db.step(
+      "create_parent_record",
+      """
+        create table parent_record (
+          id bigint primary key references entry,
+          company_id bigint not null references company,
+          parent_ids bigint[] not null,
+          since date not null);
+        create index on parent_record (company_id, since, id)
+        """,
+    ),
+    db_rules.on_update("parent_record_is_final", "parent_record", "false"),
+    db_rules.on_delete("parent_record_is_kept", "parent_record", "false"),
   ]
 }

@@ -19,6 +19,7 @@ pub table Kind | author: Role {
   company      | :registrar
   mine         | :registrar
   operator     | :registrar
+  parents      | :registrar
 }
 
 pub Kind is Json

@@ -80,3 +80,13 @@ pub fn Office.sell(self, mine_id: Int, buyer_id: Int, since: Str) -> Reply {
   body = json.object().put("operator_id", buyer_id).put("since", since).finish()
   @registrar.post("/mines/{mine_id}/operators", body)
 }
+
+pub fn Office.set_parents(
+  self,
+  company_id: Int,
+  parent_ids: [Int],
+  since: Str = "2020-01-01",
+) -> Reply {
+  body = json.object().put("parent_ids", parent_ids).put("since", since).finish()
+  @registrar.post("/companies/{company_id}/parents", body)
+}

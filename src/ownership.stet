@@ -1,4 +1,4 @@
-// Registry staff record who runs each mine.
+// Registry staff record who runs each mine, and who owns each company.
 import error
 import json { Json }
 import server/db { Page, Tx }
@@ -8,22 +8,37 @@ import ./fields { Added, Day, Paging }
 import ./ledger { Viewpoint }
 import ./records
 import ./register
-import ./rules/control { Control, OperatorRecord }
+import ./rules/control { Control, Controllers, OperatorRecord, ParentRecord }
 
 pub fn add_routes(edit router: http.Router<Text>) {
   router.change("POST /mines/:id/operators", add_operator)
   router.query("GET /mines/:id/operators", list_operators)
   router.query("GET /mines/:id/control", show_control)
+  router.change("POST /companies/:id/parents", add_parents)
+  router.query("GET /companies/:id/parents", list_parents)
 }
 
 // Who has controlled these mines, on any day.
 pub fn control_of(edit tx: Tx, view: Viewpoint, mine_ids: [Int]) -> Control {
-  Control(
-    tx.all<OperatorRecord>(
-      "select * from {records.operators(view)} where mine_id = any({mine_ids})"
-    )
+  operators = tx.all<OperatorRecord>(
+    "select * from {records.operators(view)} where mine_id = any({mine_ids})"
   )
+  Control(operators, parents_above(edit tx, view, operators.map(record => record.operator_id)))
 }
+
+// The records of these companies, and of any that has ever been above one of them.
+fn parents_above(edit tx: Tx, view: Viewpoint, company_ids: [Int]) -> List<ParentRecord> {
+  parents = records.parents(view)
+  tx.all<ParentRecord>("""
+    with recursive above (id) as (
+      select unnest({company_ids}::bigint[])
+      union
+      select unnest(parent_record.parent_ids) from {parents} join above on above.id = parent_record.company_id)
+    select * from {parents} where parent_record.company_id in (select above.id from above)
+    """)
+}
+
+// ## Operators
 
 data NewOperator is Json { operator_id: Int, since: Day }
 
@@ -51,11 +66,48 @@ fn list_operators(view: Viewpoint, edit tx: Tx, id: Int, paging: Paging) -> Page
   )
 }
 
-fn show_control(view: Viewpoint, edit tx: Tx, id: Int) -> OperatorRecord {
+fn show_control(view: Viewpoint, edit tx: Tx, id: Int) -> Controllers {
   mine = register.mine(edit tx, view, id)
-  control_of(edit tx, view, [mine.id]).operator_on(mine.id, view.on) else fail no_operator()
+  control_of(edit tx, view, [mine.id]).controllers_on(mine.id, view.on) else fail no_operator()
 }
 
 pub fn no_operator() -> error.Error {
   error.conflict("the mine has no operator on record for that day", code: "no_operator")
+}
+
+// ## Parents
+
+data NewParents is Json { parent_ids: List<Int>, since: Day }
+
+fn add_parents(caller: SignedIn<Text>, edit tx: Tx, id: Int, new: NewParents) -> Created<Added> {
+  draft = ledger.begin(edit tx, caller, :parents)
+  company = register.company(edit tx, draft.view, id)
+  parent_ids = Set.of(new.parent_ids).keys().sorted()
+  for parent_id in parent_ids { _ = register.company(edit tx, draft.view, parent_id) }
+
+  tx.insert(records.new_parents(draft), ParentRecord {
+    id: draft.id,
+    company_id: company.id,
+    parent_ids,
+    since: new.since,
+  })
+
+  refuse_loop(edit tx, draft.view, company.id)
+  Created(Added { id: draft.id })
+}
+
+// Call this after changing the company's records.
+fn refuse_loop(edit tx: Tx, view: Viewpoint, company_id: Int) {
+  if Control([], parents_above(edit tx, view, [company_id])).ever_owns_itself(company_id) {
+    fail error.conflict("the company would own itself on some day", code: "ownership_loop")
+  }
+}
+
+fn list_parents(view: Viewpoint, edit tx: Tx, id: Int, paging: Paging) -> Page<ParentRecord> {
+  company = register.company(edit tx, view, id)
+  tx.page<ParentRecord>(
+    records.parents(view).where("company_id = {company.id}"),
+    "since, id",
+    paging.page(),
+  )
 }

@@ -1,4 +1,5 @@
 import keys
+import tasks
 import server/scenarios
 import ./office { added, refusal, with_office }
 
@@ -24,5 +25,28 @@ test "an operator's record needs a real mine and a real company" {
     mine = staff.mine("PIT", company)
     expect staff.sell(mine, mine, "2026-06-01").status() == 404
     expect staff.sell(company, company, "2026-06-01").status() == 404
+  })
+}
+
+test "a mine's controllers include the parents of its operator's parents" {
+  with_office(staff => {
+    (operator, holding, top) = (staff.company("OP"), staff.company("HOLD"), staff.company("TOP"))
+    mine = staff.mine("PIT", operator)
+    _ = added(staff.set_parents(operator, [holding, holding]))
+    _ = added(staff.set_parents(holding, [top], "2026-06-01"))
+
+    expect staff.get("/mines/{mine}/control").json_at("parent_ids") == "[{holding},{top}]"
+    expect staff.get("/mines/{mine}/control?on=2026-05-31").json_at("parent_ids") == "[{holding}]"
+    expect staff.get("/companies/{operator}/parents").json_at("items.0.parent_ids") == "[{holding}]"
+    expect staff.set_parents(operator, [mine]).status() == 404
+    expect refusal(staff.set_parents(top, [operator])) == "409 ownership_loop"
+  })
+}
+
+test "when two companies are made each other's parent at once, one is refused" {
+  with_office(staff => {
+    pair = [staff.company("A"), staff.company("B")]
+    statuses = tasks.map_index(2, i => staff.set_parents(pair[i], [pair[1 - i]]).status())
+    expect statuses.sorted() == [201, 409]
   })
 }

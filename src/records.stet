@@ -43,3 +43,14 @@ pub fn new_operator(draft: Draft) -> Writable<Operators> {
 
   Operators.rows()
 }
+
+pub type Parents {}
+Parents is tables.Shared { name = "parent_record" }
+
+pub fn parents(view: Viewpoint) -> sql.Rows<Parents> { entered(Parents.rows(), view) }
+
+pub fn new_parents(draft: Draft) -> Writable<Parents> {
+  proved require draft.kind == :parents
+
+  Parents.rows()
+}

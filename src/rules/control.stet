@@ -12,13 +12,79 @@ pub OperatorRecord is Dated {
   fn entry_id(self) -> Int { @id }
 }
 
-// Each mine's records.
-pub data Control { operators: Map<Int, List<OperatorRecord>> }
+// From the start of the day `since`, these are all of the company's direct parents. A joint venture
+// has several, and an independent company has none.
+pub data ParentRecord is Json, Row { id: Int, company_id: Int, parent_ids: List<Int>, since: Date }
 
-pub fn Control.new(operators: [OperatorRecord]) -> Control {
-  Control { operators: operators.group_by(record => record.mine_id) }
+pub ParentRecord is Dated {
+  fn starts_on(self) -> Date { @since }
+  fn entry_id(self) -> Int { @id }
+}
+
+// The records of each mine, and of each company.
+pub data Control {
+  operators: Map<Int, List<OperatorRecord>>,
+  parents: Map<Int, List<ParentRecord>>,
+}
+
+pub fn Control.new(operators: [OperatorRecord], parents: [ParentRecord]) -> Control {
+  Control {
+    operators: operators.group_by(record => record.mine_id),
+    parents: parents.group_by(record => record.company_id),
+  }
 }
 
 pub fn Control.operator_on(self, mine_id: Int, day: Date) -> OperatorRecord? {
   dated.in_force(try @operators.get(mine_id), day)
+}
+
+pub fn Control.parents_on(self, company_id: Int, day: Date) -> ParentRecord? {
+  dated.in_force(try @parents.get(company_id), day)
+}
+
+fn Control.parent_ids_on(self, company_id: Int, day: Date) -> List<Int> {
+  if @parents_on(company_id, day) is some(record) { record.parent_ids } else { [] }
+}
+
+// The company, and then every company above it on that day.
+pub fn Control.chain_on(self, company_id: Int, day: Date) -> List<Int> {
+  claim result.size > 0 and result[0] == company_id
+
+  // No parent is left out.
+  claim every at in 0..result.size {
+    every parent_id in @parent_ids_on(result[at], day) { result.has(parent_id) }
+  }
+
+  // Each of the others is there because it owns an earlier one.
+  claim every at in 1..result.size {
+    any below in 0..at { @parent_ids_on(result[below], day).has(result[at]) }
+  }
+
+  claim every at in 0..result.size { not result[..at].has(result[at]) }
+
+  var chain: List<Int> = [company_id], next = 0
+  while next < chain.size {
+    parent_ids = @parent_ids_on(chain[next], day)
+    for parent_id in parent_ids { chain.push_unique(parent_id) }
+    next += 1
+  }
+
+  chain
+}
+
+// The companies that answer for a mine on some day.
+pub data Controllers is Json { operator_id: Int, parent_ids: List<Int> }
+
+pub fn Control.controllers_on(self, mine_id: Int, day: Date) -> Controllers? {
+  operator_id = (try @operator_on(mine_id, day)).operator_id
+  Controllers { operator_id, parent_ids: @chain_on(operator_id, day)[1..] }
+}
+
+// A loop can only close on a day when some record starts.
+pub fn Control.ever_owns_itself(self, company_id: Int) -> Bool {
+  days = Set.of(@parents.values().flat_map(records => records.map(record => record.since)))
+  days.any(
+    day => @parent_ids_on(company_id, day)
+      .any(parent_id => @chain_on(parent_id, day).has(company_id))
+  )
 }

@@ -33,3 +33,14 @@ pub fn in_force<T: Dated + Copy + Equal>(records: [T], day: Date) -> T? {
 
   latest
 }
+
+// A sale changes nothing about the days before it.
+pub proof fn earlier_days_are_kept<T: Dated + Copy + Equal>(
+  before: [T],
+  after: [T],
+  sale: T,
+  day: Date,
+) {
+  require after == before + [sale], day < sale.starts_on()
+  claim in_force(after, day)?.entry_id() == in_force(before, day)?.entry_id()
+}
