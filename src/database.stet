@@ -81,5 +81,19 @@ pub Migrations is db.Schema {
     ),
     db_rules.on_update("parent_record_is_final", "parent_record", "false"),
     db_rules.on_delete("parent_record_is_kept", "parent_record", "false"),
+    db.step(
+      "create_policy",
+      """
+        create table policy (
+          id bigint primary key references entry,
+          since date not null,
+          window_days integer not null check (window_days >= 1),
+          min_violations bigint not null check (min_violations >= 1),
+          min_per_100_hours numeric(9, 2) not null check (min_per_100_hours >= 0),
+          appeal_days integer not null check (appeal_days >= 0))
+        """,
+    ),
+    db_rules.on_update("policy_is_final", "policy", "false"),
+    db_rules.on_delete("policy_is_kept", "policy", "false"),
   ]
 }

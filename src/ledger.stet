@@ -20,6 +20,7 @@ pub table Kind | author: Role {
   mine         | :registrar
   operator     | :registrar
   parents      | :registrar
+  policy       | :supervisor
 }
 
 pub Kind is Json

@@ -14,6 +14,7 @@ import ./accounts
 import ./database
 import ./entries
 import ./ownership
+import ./policies
 import ./register
 
 fn add_routes(edit router: http.Router<Text>) {
@@ -21,6 +22,7 @@ fn add_routes(edit router: http.Router<Text>) {
   entries.add_routes(edit router)
   register.add_routes(edit router)
   ownership.add_routes(edit router)
+  policies.add_routes(edit router)
   router.health("/healthz", () => true)
 }
 

@@ -90,3 +90,21 @@ pub fn Office.set_parents(
   body = json.object().put("parent_ids", parent_ids).put("since", since).finish()
   @registrar.post("/companies/{company_id}/parents", body)
 }
+
+// By default, two violations in 365 days at 10 or more per 100 hours, with 30 days to appeal.
+pub fn Office.set_policy(
+  self,
+  since: Str = "2020-01-01",
+  min_violations: Int = 2,
+  window_days: Int = 365,
+  appeal_days: Int = 30,
+) -> Reply {
+  body = json.object()
+    .put("since", since)
+    .put("window_days", window_days)
+    .put("min_violations", min_violations)
+    .put("min_per_100_hours", 10)
+    .put("appeal_days", appeal_days)
+    .finish()
+  @supervisor.post("/policies", body)
+}

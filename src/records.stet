@@ -54,3 +54,14 @@ pub fn new_parents(draft: Draft) -> Writable<Parents> {
 
   Parents.rows()
 }
+
+pub type Policies {}
+Policies is tables.Shared { name = "policy" }
+
+pub fn policies(view: Viewpoint) -> sql.Rows<Policies> { entered(Policies.rows(), view) }
+
+pub fn new_policy(draft: Draft) -> Writable<Policies> {
+  proved require draft.kind == :policy
+
+  Policies.rows()
+}
