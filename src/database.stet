@@ -95,5 +95,19 @@ pub Migrations is db.Schema {
     ),
     db_rules.on_update("policy_is_final", "policy", "false"),
     db_rules.on_delete("policy_is_kept", "policy", "false"),
+    db.step(
+      "create_visit",
+      """
+        create table visit (
+          id bigint primary key references entry,
+          mine_id bigint not null references mine,
+          day date not null,
+          hours numeric(7, 2) not null check (hours > 0));
+        create index on visit (mine_id, day, id);
+        create index on visit (day)
+        """,
+    ),
+    db_rules.on_update("visit_is_final", "visit", "false"),
+    db_rules.on_delete("visit_is_kept", "visit", "false"),
   ]
 }

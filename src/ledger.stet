@@ -21,6 +21,7 @@ pub table Kind | author: Role {
   operator     | :registrar
   parents      | :registrar
   policy       | :supervisor
+  visit        | :inspector
 }
 
 pub Kind is Json
@@ -98,4 +99,11 @@ pub fn begin(edit tx: Tx, caller: SignedIn<Text>, kind: Kind) -> Draft {
   today = day_of(now)
   tx.insert(Entry.rows(), Entry { id, kind, account_id, recorded_at: now, recorded_on: today })
   Draft { id, kind, view: Viewpoint { as_of: id, on: today } }
+}
+
+// For a day on which something is said to have happened.
+pub fn Draft.refuse_future(self, day: Date) {
+  if day > @view.on {
+    fail error.bad_request("that day is in the future", code: "future_date")
+  }
 }

@@ -16,6 +16,7 @@ import ./entries
 import ./ownership
 import ./policies
 import ./register
+import ./visits
 
 fn add_routes(edit router: http.Router<Text>) {
   accounts.add_routes(edit router)
@@ -23,6 +24,7 @@ fn add_routes(edit router: http.Router<Text>) {
   register.add_routes(edit router)
   ownership.add_routes(edit router)
   policies.add_routes(edit router)
+  visits.add_routes(edit router)
   router.health("/healthz", () => true)
 }
 

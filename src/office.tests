@@ -8,6 +8,7 @@ import server/test_db
 import ./access { Role }
 import ./database
 import ./main
+import ./rules/thresholds { Hours }
 
 const admin_token: Str = "the admin's token for tests"
 
@@ -107,4 +108,11 @@ pub fn Office.set_policy(
     .put("appeal_days", appeal_days)
     .finish()
   @supervisor.post("/policies", body)
+}
+
+pub fn Office.visit(self, mine_id: Int, day: Str, hours: Hours = 8) -> Reply {
+  @inspector.post(
+    "/mines/{mine_id}/visits",
+    json.object().put("day", day).put("hours", hours).finish(),
+  )
 }

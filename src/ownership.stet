@@ -1,6 +1,7 @@
 // Registry staff record who runs each mine, and who owns each company.
 import error
 import json { Json }
+import time { Date }
 import server/db { Page, Tx }
 import server/http { Created, SignedIn }
 import server/verbs { Verbs }
@@ -16,6 +17,12 @@ pub fn add_routes(edit router: http.Router<Text>) {
   router.query("GET /mines/:id/control", show_control)
   router.change("POST /companies/:id/parents", add_parents)
   router.query("GET /companies/:id/parents", list_parents)
+}
+
+// Fails with 409 if the mine had no operator on that day.
+pub fn controllers(edit tx: Tx, view: Viewpoint, mine_id: Int, day: Date) -> Controllers {
+  control_of(edit tx, view, [mine_id]).controllers_on(mine_id, day)
+    else fail error.conflict("the mine has no operator on record for that day", code: "no_operator")
 }
 
 // Who has controlled these mines, on any day.
@@ -68,11 +75,7 @@ fn list_operators(view: Viewpoint, edit tx: Tx, id: Int, paging: Paging) -> Page
 
 fn show_control(view: Viewpoint, edit tx: Tx, id: Int) -> Controllers {
   mine = register.mine(edit tx, view, id)
-  control_of(edit tx, view, [mine.id]).controllers_on(mine.id, view.on) else fail no_operator()
-}
-
-pub fn no_operator() -> error.Error {
-  error.conflict("the mine has no operator on record for that day", code: "no_operator")
+  controllers(edit tx, view, mine.id, view.on)
 }
 
 // ## Parents

@@ -65,3 +65,14 @@ pub fn new_policy(draft: Draft) -> Writable<Policies> {
 
   Policies.rows()
 }
+
+pub type Visits {}
+Visits is tables.Shared { name = "visit" }
+
+pub fn visits(view: Viewpoint) -> sql.Rows<Visits> { entered(Visits.rows(), view) }
+
+pub fn new_visit(draft: Draft) -> Writable<Visits> {
+  proved require draft.kind == :visit
+
+  Visits.rows()
+}

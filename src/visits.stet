@@ -1,0 +1,46 @@
+// Inspectors enter their visits, one for each day at a mine.
+import json { Json }
+import sql { Row }
+import time { Date }
+import server/db { Page, Tx }
+import server/http { Created, SignedIn }
+import server/verbs { Verbs }
+import ./fields { Added, Day, Paging }
+import ./ledger { Viewpoint }
+import ./ownership
+import ./records
+import ./register
+import ./rules/thresholds { Hours }
+
+pub fn add_routes(edit router: http.Router<Text>) {
+  router.change("POST /mines/:id/visits", add_visit)
+  router.query("GET /mines/:id/visits", list_visits)
+}
+
+pub data Visit is Json, Row { id: Int, mine_id: Int, day: Date, hours: Hours }
+
+// A team's hours are added together, so they may pass 24.
+type VisitHours = Hours where 0 < it <= 10_000
+data NewVisit is Json { day: Day, hours: VisitHours }
+
+fn add_visit(caller: SignedIn<Text>, edit tx: Tx, id: Int, new: NewVisit) -> Created<Added> {
+  draft = ledger.begin(edit tx, caller, :visit)
+  mine = register.mine(edit tx, draft.view, id)
+  draft.refuse_future(new.day)
+  _ = ownership.controllers(edit tx, draft.view, mine.id, new.day)
+
+  tx.insert(records.new_visit(draft), Visit {
+    id: draft.id,
+    mine_id: mine.id,
+    day: new.day,
+    hours: new.hours,
+  })
+
+  Created(Added { id: draft.id })
+}
+
+fn list_visits(view: Viewpoint, edit tx: Tx, id: Int, paging: Paging) -> Page<Visit> {
+  mine = register.mine(edit tx, view, id)
+  rows = records.visits(view).where("mine_id = {mine.id} and day <= {view.on}")
+  tx.page<Visit>(rows, "day, id", paging.page())
+}
