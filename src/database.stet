@@ -109,5 +109,24 @@ pub Migrations is db.Schema {
     ),
     db_rules.on_update("visit_is_final", "visit", "false"),
     db_rules.on_delete("visit_is_kept", "visit", "false"),
+    db.step(
+      "create_citation",
+      """
+        create table citation (
+          id bigint primary key references entry,
+          number text not null unique,
+          visit_id bigint not null references visit,
+          mine_id bigint not null references mine,
+          description text not null,
+          occurred_on date not null,
+          issued_on date not null,
+          appeal_by date not null,
+          check (occurred_on <= issued_on and issued_on <= appeal_by));
+        create index on citation (mine_id, id);
+        create index on citation (occurred_on)
+        """,
+    ),
+    db_rules.on_update("citation_is_final", "citation", "false"),
+    db_rules.on_delete("citation_is_kept", "citation", "false"),
   ]
 }

@@ -6,6 +6,9 @@ import server/owned
 
 pub type Name = Text where not it.is_blank() and it.char_count() <= 200, "needs 1 to 200 characters"
 
+pub type Prose = Text
+  where not it.is_blank() and it.char_count() <= 5_000, "needs 1 to 5,000 characters"
+
 // An official number, such as 46-01437. It has one spelling, so it can't be entered twice in two.
 pub type Number = Text
   where 1 <= it.size <= 64 and it.bytes.all(byte => byte is 'A'..='Z' | '0'..='9' | '-' | '/'),

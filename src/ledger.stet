@@ -22,6 +22,7 @@ pub table Kind | author: Role {
   parents      | :registrar
   policy       | :supervisor
   visit        | :inspector
+  citation     | :inspector
 }
 
 pub Kind is Json

@@ -11,6 +11,7 @@ import server/db { Db }
 import server/http
 import ./access { Role }
 import ./accounts
+import ./citations
 import ./database
 import ./entries
 import ./ownership
@@ -25,6 +26,7 @@ fn add_routes(edit router: http.Router<Text>) {
   ownership.add_routes(edit router)
   policies.add_routes(edit router)
   visits.add_routes(edit router)
+  citations.add_routes(edit router)
   router.health("/healthz", () => true)
 }
 

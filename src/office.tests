@@ -116,3 +116,15 @@ pub fn Office.visit(self, mine_id: Int, day: Str, hours: Hours = 8) -> Reply {
     json.object().put("day", day).put("hours", hours).finish(),
   )
 }
+
+pub fn Office.cite(self, visit_id: Int, number: Str, occurred_on: Str? = none) -> Reply {
+  var body = json.object().put("number", number).put("description", "Loose roof")
+  if occurred_on is some(day) { body = body.put("occurred_on", day) }
+  @inspector.post("/visits/{visit_id}/citations", body.finish())
+}
+
+// A visit with one citation, whose id this returns.
+pub fn Office.violation(self, mine_id: Int, day: Str, hours: Hours = 8) -> Int {
+  visit_id = added(@visit(mine_id, day, hours))
+  added(@cite(visit_id, "V{visit_id}"))
+}

@@ -76,3 +76,14 @@ pub fn new_visit(draft: Draft) -> Writable<Visits> {
 
   Visits.rows()
 }
+
+pub type Citations {}
+Citations is tables.Shared { name = "citation" }
+
+pub fn citations(view: Viewpoint) -> sql.Rows<Citations> { entered(Citations.rows(), view) }
+
+pub fn new_citation(draft: Draft) -> Writable<Citations> {
+  proved require draft.kind == :citation
+
+  Citations.rows()
+}

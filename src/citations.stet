@@ -1,0 +1,106 @@
+// Inspectors enter citations. Nothing stores whose a citation is, since that follows from who
+// controlled the mine on the day of the violation.
+import error
+import format { Flat }
+import json { Json }
+import sql { Row }
+import time { Date }
+import server/db { Page, Tx }
+import server/http { Created, SignedIn }
+import server/verbs { Verbs }
+import ./fields { Added, Day, Number, Paging, Prose }
+import ./ledger { Viewpoint }
+import ./ownership
+import ./policies
+import ./records
+import ./register
+import ./rules/control { Controllers }
+import ./visits { Visit }
+
+pub fn add_routes(edit router: http.Router<Text>) {
+  router.change("POST /visits/:id/citations", add_citation)
+  router.query("GET /citations/:id", show_citation)
+  router.query("GET /mines/:id/citations", list_citations)
+}
+
+pub data Citation is Json, Row {
+  id: Int,
+  number: Text,
+  visit_id: Int,
+  mine_id: Int,
+  description: Text,
+  occurred_on: Date,
+  issued_on: Date,
+  appeal_by: Date,
+}
+
+// Fails with 404 if there's none.
+pub fn citation(edit tx: Tx, view: Viewpoint, id: Int) -> Citation {
+  tx.find<Citation>(issued(view), id) else fail error.not_found("there's no citation {id}")
+}
+
+pub fn issued(view: Viewpoint) -> sql.Rows<records.Citations> {
+  records.citations(view).where("issued_on <= {view.on}")
+}
+
+// `occurred_on` is for a violation from before the visit, which may have been another operator's.
+data NewCitation is Json { number: Number, description: Prose, occurred_on: Day? = none }
+
+fn add_citation(caller: SignedIn<Text>, edit tx: Tx, id: Int, new: NewCitation) -> Created<Added> {
+  draft = ledger.begin(edit tx, caller, :citation)
+  visit = tx.find<Visit>(records.visits(draft.view), id)
+    else fail error.not_found("there's no visit {id}")
+  occurred_on: Date = new.occurred_on else visit.day
+  if occurred_on > visit.day {
+    fail error.conflict("the violation is dated after the visit", code: "out_of_order")
+  }
+
+  _ = ownership.controllers(edit tx, draft.view, visit.mine_id, occurred_on)
+
+  // The deadline is stored, so that a later policy can't move it.
+  appeal_days = policies.policy_on(edit tx, draft.view, visit.day).appeal_days
+  appeal_by = visit.day.plus_days(appeal_days) else panic("no visit is near the year 9999")
+
+  Created(
+    tx.execute_one<Added>("""
+      insert into {records.new_citation(draft)}
+        (id, number, visit_id, mine_id, description, occurred_on, issued_on, appeal_by)
+      values ({draft.id}, {new.number}, {visit.id}, {visit.mine_id}, {new.description}, {occurred_on},
+        {visit.day}, {appeal_by})
+      on conflict (number) do nothing returning id
+      """)
+      else fail error.conflict("another citation has that number", code: "number_taken")
+  )
+}
+
+// A citation, and how it stands.
+pub data Case is Json { citation: Flat<Citation>, charged_to: Controllers }
+
+pub fn cases(edit tx: Tx, view: Viewpoint, citations: [Citation]) -> List<Case> {
+  control = ownership.control_of(edit tx, view, citations.map(cited => cited.mine_id))
+  citations.map(cited => Case {
+    citation: Flat(cited),
+    charged_to: control.controllers_on(cited.mine_id, cited.occurred_on)
+      else panic("a cited mine had an operator"),
+  })
+}
+
+pub fn page_of_cases(
+  edit tx: Tx,
+  view: Viewpoint,
+  rows: sql.Rows<records.Citations>,
+  paging: Paging,
+) -> Page<Case> {
+  page = tx.page<Citation>(rows, "id", paging.page())
+  Page { items: cases(edit tx, view, page.items), next: page.next }
+}
+
+fn show_citation(view: Viewpoint, edit tx: Tx, id: Int) -> Case {
+  found = citation(edit tx, view, id)
+  cases(edit tx, view, [found])[0]
+}
+
+fn list_citations(view: Viewpoint, edit tx: Tx, id: Int, paging: Paging) -> Page<Case> {
+  mine = register.mine(edit tx, view, id)
+  page_of_cases(edit tx, view, issued(view).where("mine_id = {mine.id}"), paging)
+}

@@ -1,0 +1,59 @@
+import keys
+import server/scenarios
+import ./office { added, refusal, with_office }
+
+with scenarios, Keys, keys.KeyChecks = office.fake_keys()
+
+test "selling a mine or its operator leaves earlier violations where they were" {
+  with_office(staff => {
+    _ = added(staff.set_policy())
+    (seller, buyer) = (staff.company("SELLER"), staff.company("BUYER"))
+    (old_parent, new_parent) = (staff.company("OLD"), staff.company("NEW"))
+    mine = staff.mine("PIT", seller)
+    _ = added(staff.set_parents(seller, [old_parent]))
+    before = staff.violation(mine, "2026-05-31")
+    _ = added(staff.sell(mine, buyer, "2026-06-01"))
+    _ = added(staff.set_parents(seller, [new_parent], "2026-06-01"))
+
+    visit = added(staff.visit(mine, "2026-06-01"))
+    found_late = added(staff.cite(visit, "LATE", occurred_on: "2026-05-20"))
+    after = added(staff.cite(visit, "AFTER"))
+
+    sellers = json.encode(Controllers { operator_id: seller, parent_ids: [old_parent] })
+    expect staff.get("/citations/{before}").json_at("charged_to") == sellers
+    expect staff.get("/citations/{found_late}").json_at("charged_to") == sellers
+    expect staff.get("/citations/{after}").int_at("charged_to.operator_id") == buyer
+    expect staff.get("/mines/{mine}/citations").int_at("items.size") == 3
+    expect staff.get("/mines/{mine}/citations?on=2026-05-31").int_at("items.size") == 1
+  })
+}
+
+test "a sale that's reported late gives the buyer the violations from after it" {
+  with_office(staff => {
+    _ = added(staff.set_policy())
+    (seller, buyer) = (staff.company("SELLER"), staff.company("BUYER"))
+    mine = staff.mine("PIT", seller)
+    cited = staff.violation(mine, "2026-07-01")
+    _ = added(staff.sell(mine, buyer, "2026-06-01"))
+
+    expect staff.get("/citations/{cited}").int_at("charged_to.operator_id") == buyer
+    expect staff.get("/citations/{cited}?as_of={cited}").int_at("charged_to.operator_id") == seller
+  })
+}
+
+test "a citation is entered once, and keeps the deadline that it was issued with" {
+  with_office(staff => {
+    visit = added(staff.visit(staff.mine("PIT", staff.company("ACME")), "2026-06-01"))
+    expect refusal(staff.cite(visit, "C1")) == "409 no_policy"
+
+    _ = added(staff.set_policy(appeal_days: 30))
+    cited = added(staff.cite(visit, "C1"))
+    _ = added(staff.set_policy(appeal_days: 5))
+    expect staff.get("/citations/{cited}").text_at("appeal_by") == "2026-07-01"
+
+    expect refusal(staff.cite(visit, "C1")) == "409 number_taken"
+    expect refusal(staff.cite(visit, "C2", occurred_on: "2026-06-02")) == "409 out_of_order"
+    expect refusal(staff.cite(visit, "C2", occurred_on: "2019-12-31")) == "409 no_operator"
+    expect staff.cite(cited, "C2").status() == 404
+  })
+}
