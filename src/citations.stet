@@ -8,6 +8,7 @@ import time { Date }
 import server/db { Page, Tx }
 import server/http { Created, SignedIn }
 import server/verbs { Verbs }
+import ./appeals
 import ./fields { Added, Day, Number, Paging, Prose }
 import ./ledger { Viewpoint }
 import ./ownership
@@ -15,6 +16,7 @@ import ./policies
 import ./records
 import ./register
 import ./rules/control { Controllers }
+import ./rules/finality { AppealStep, Status }
 import ./visits { Visit }
 
 pub fn add_routes(edit router: http.Router<Text>) {
@@ -74,14 +76,25 @@ fn add_citation(caller: SignedIn<Text>, edit tx: Tx, id: Int, new: NewCitation) 
 }
 
 // A citation, and how it stands.
-pub data Case is Json { citation: Flat<Citation>, charged_to: Controllers }
+pub data Case is Json {
+  citation: Flat<Citation>,
+  charged_to: Controllers,
+  status: Status,
+  appeal: List<AppealStep>,
+}
 
 pub fn cases(edit tx: Tx, view: Viewpoint, citations: [Citation]) -> List<Case> {
   control = ownership.control_of(edit tx, view, citations.map(cited => cited.mine_id))
-  citations.map(cited => Case {
-    citation: Flat(cited),
-    charged_to: control.controllers_on(cited.mine_id, cited.occurred_on)
-      else panic("a cited mine had an operator"),
+  steps = appeals.steps_of(edit tx, view, citations.map(cited => cited.id))
+  citations.map(cited => {
+    appeal: List<AppealStep> = steps.get(cited.id) else []
+    Case {
+      citation: Flat(cited),
+      charged_to: control.controllers_on(cited.mine_id, cited.occurred_on)
+        else panic("a cited mine had an operator"),
+      status: finality.status_on(cited.appeal_by, appeal, view.on),
+      appeal,
+    }
   })
 }
 

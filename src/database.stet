@@ -128,5 +128,19 @@ pub Migrations is db.Schema {
     ),
     db_rules.on_update("citation_is_final", "citation", "false"),
     db_rules.on_delete("citation_is_kept", "citation", "false"),
+    db.step(
+      "create_appeal_step",
+      """
+        create table appeal_step (
+          id bigint primary key references entry,
+          citation_id bigint not null references citation,
+          action text not null check (action in ('filed', 'upheld', 'cancelled')),
+          day date not null,
+          reason text not null);
+        create index on appeal_step (citation_id, id)
+        """,
+    ),
+    db_rules.on_update("appeal_step_is_final", "appeal_step", "false"),
+    db_rules.on_delete("appeal_step_is_kept", "appeal_step", "false"),
   ]
 }

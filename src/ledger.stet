@@ -23,6 +23,7 @@ pub table Kind | author: Role {
   policy       | :supervisor
   visit        | :inspector
   citation     | :inspector
+  appeal_step  | :appeals_officer
 }
 
 pub Kind is Json

@@ -11,6 +11,7 @@ import server/db { Db }
 import server/http
 import ./access { Role }
 import ./accounts
+import ./appeals
 import ./citations
 import ./database
 import ./entries
@@ -27,6 +28,7 @@ fn add_routes(edit router: http.Router<Text>) {
   policies.add_routes(edit router)
   visits.add_routes(edit router)
   citations.add_routes(edit router)
+  appeals.add_routes(edit router)
   router.health("/healthz", () => true)
 }
 

@@ -8,6 +8,7 @@ import server/test_db
 import ./access { Role }
 import ./database
 import ./main
+import ./rules/finality { Action }
 import ./rules/thresholds { Hours }
 
 const admin_token: Str = "the admin's token for tests"
@@ -127,4 +128,9 @@ pub fn Office.cite(self, visit_id: Int, number: Str, occurred_on: Str? = none) -
 pub fn Office.violation(self, mine_id: Int, day: Str, hours: Hours = 8) -> Int {
   visit_id = added(@visit(mine_id, day, hours))
   added(@cite(visit_id, "V{visit_id}"))
+}
+
+pub fn Office.appeal(self, citation_id: Int, action: Action, day: Str) -> Reply {
+  body = json.object().put("action", action).put("day", day).put("reason", "As argued").finish()
+  @officer.post("/citations/{citation_id}/appeal", body)
 }

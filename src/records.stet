@@ -87,3 +87,14 @@ pub fn new_citation(draft: Draft) -> Writable<Citations> {
 
   Citations.rows()
 }
+
+pub type AppealSteps {}
+AppealSteps is tables.Shared { name = "appeal_step" }
+
+pub fn appeal_steps(view: Viewpoint) -> sql.Rows<AppealSteps> { entered(AppealSteps.rows(), view) }
+
+pub fn new_appeal_step(draft: Draft) -> Writable<AppealSteps> {
+  proved require draft.kind == :appeal_step
+
+  AppealSteps.rows()
+}

@@ -1,0 +1,61 @@
+// Appeals officers record appeals, and uphold or cancel the citations.
+import error
+import json { Json }
+import server/db { Tx }
+import server/http { Created, SignedIn }
+import server/verbs { Verbs }
+import ./citations
+import ./fields { Added, Day, Prose }
+import ./ledger { Viewpoint }
+import ./records
+import ./rules/finality { Action, AppealStep }
+
+pub fn add_routes(edit router: http.Router<Text>) {
+  router.change("POST /citations/:id/appeal", add_step)
+}
+
+// The steps that each of these citations has had by the viewpoint's day, in order.
+pub fn steps_of(edit tx: Tx, view: Viewpoint, citation_ids: [Int]) -> Map<Int, List<AppealStep>> {
+  steps = tx.all<AppealStep>("""
+    select * from {records.appeal_steps(view)}
+    where citation_id = any({citation_ids}) and day <= {view.on} order by id
+    """)
+  steps.group_by(step => step.citation_id)
+}
+
+fn last_step(edit tx: Tx, view: Viewpoint, citation_id: Int) -> AppealStep? {
+  tx.one<AppealStep>(
+    "select * from {records.appeal_steps(view)} where citation_id = {citation_id} order by id desc limit 1"
+  )
+}
+
+data NewStep is Json { action: Action, day: Day, reason: Prose }
+
+fn add_step(caller: SignedIn<Text>, edit tx: Tx, id: Int, new: NewStep) -> Created<Added> {
+  draft = ledger.begin(edit tx, caller, :appeal_step)
+  citation = citations.citation(edit tx, draft.view, id)
+  draft.refuse_future(new.day)
+
+  last = last_step(edit tx, draft.view, citation.id)
+  if finality.refusal(citation.issued_on, last, new.action, new.day) is some(refusal) {
+    fail match refusal {
+      :already_under_appeal =>
+        error.conflict("the citation is already under appeal", code: "already_under_appeal")
+      :not_under_appeal =>
+        error.conflict("the citation isn't under appeal", code: "not_under_appeal")
+      :out_of_order =>
+        error.conflict("that's before the citation or its last step", code: "out_of_order")
+    }
+  }
+
+  NewStep { action, day, reason } = new
+  tx.insert(records.new_appeal_step(draft), AppealStep {
+    id: draft.id,
+    citation_id: citation.id,
+    action,
+    day,
+    reason,
+  })
+
+  Created(Added { id: draft.id })
+}

@@ -1,0 +1,21 @@
+fn june(day: Int) -> Date { Date.of(2026, 6, day) else panic("June has that day") }
+
+// The time to appeal ends on the 10th.
+fn status(history: [(Action, Int)], day: Int) -> Status {
+  steps = List.filled_by(history.size, id => {
+    AppealStep { id, citation_id: 1, action: history[id].0, day: june(history[id].1), reason: "" }
+  })
+
+  status_on(june(10), steps, june(day))
+}
+
+test status {
+  [], 10                                       => :open_to_appeal
+  [], 11                                       => :final
+  [(:filed, 10)], 30                           => :under_appeal
+  [(:filed, 20)], 19                           => :final
+  [(:filed, 2), (:upheld, 5)], 4               => :under_appeal
+  [(:filed, 2), (:upheld, 5)], 5               => :final
+  [(:filed, 2), (:cancelled, 2)], 30           => :cancelled
+  [(:filed, 2), (:upheld, 5), (:filed, 5)], 30 => :under_appeal
+}
