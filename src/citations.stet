@@ -10,6 +10,7 @@ import server/http { Created, SignedIn }
 import server/verbs { Verbs }
 import ./appeals
 import ./fields { Added, Day, Number, Paging, Prose }
+import ./hazards { Fix }
 import ./ledger { Viewpoint }
 import ./ownership
 import ./policies
@@ -81,11 +82,15 @@ pub data Case is Json {
   charged_to: Controllers,
   status: Status,
   appeal: List<AppealStep>,
+  fix: Fix?,
+  hazard_held_by: Controllers?,  // none once it has been fixed
 }
 
 pub fn cases(edit tx: Tx, view: Viewpoint, citations: [Citation]) -> List<Case> {
   control = ownership.control_of(edit tx, view, citations.map(cited => cited.mine_id))
-  steps = appeals.steps_of(edit tx, view, citations.map(cited => cited.id))
+  ids = citations.map(cited => cited.id)
+  steps = appeals.steps_of(edit tx, view, ids)
+  fixes = hazards.fixes_of(edit tx, view, ids)
   citations.map(cited => {
     appeal: List<AppealStep> = steps.get(cited.id) else []
     Case {
@@ -94,6 +99,12 @@ pub fn cases(edit tx: Tx, view: Viewpoint, citations: [Citation]) -> List<Case> 
         else panic("a cited mine had an operator"),
       status: finality.status_on(cited.appeal_by, appeal, view.on),
       appeal,
+      fix: fixes.get(cited.id),
+      hazard_held_by: if fixes.has(cited.id) {
+        none
+      } else {
+        control.controllers_on(cited.mine_id, view.on)
+      },
     }
   })
 }

@@ -142,5 +142,17 @@ pub Migrations is db.Schema {
     ),
     db_rules.on_update("appeal_step_is_final", "appeal_step", "false"),
     db_rules.on_delete("appeal_step_is_kept", "appeal_step", "false"),
+    db.step(
+      "create_fix",
+      """
+        create table fix (
+          id bigint primary key references entry,
+          citation_id bigint not null references citation,
+          day date not null);
+        create index on fix (citation_id)
+        """,
+    ),
+    db_rules.on_update("fix_is_final", "fix", "false"),
+    db_rules.on_delete("fix_is_kept", "fix", "false"),
   ]
 }

@@ -24,6 +24,7 @@ pub table Kind | author: Role {
   visit        | :inspector
   citation     | :inspector
   appeal_step  | :appeals_officer
+  fix          | :inspector
 }
 
 pub Kind is Json

@@ -15,6 +15,7 @@ import ./appeals
 import ./citations
 import ./database
 import ./entries
+import ./hazards
 import ./ownership
 import ./policies
 import ./register
@@ -29,6 +30,7 @@ fn add_routes(edit router: http.Router<Text>) {
   visits.add_routes(edit router)
   citations.add_routes(edit router)
   appeals.add_routes(edit router)
+  hazards.add_routes(edit router)
   router.health("/healthz", () => true)
 }
 

@@ -134,3 +134,7 @@ pub fn Office.appeal(self, citation_id: Int, action: Action, day: Str) -> Reply 
   body = json.object().put("action", action).put("day", day).put("reason", "As argued").finish()
   @officer.post("/citations/{citation_id}/appeal", body)
 }
+
+pub fn Office.fix(self, citation_id: Int, day: Str) -> Reply {
+  @inspector.post("/citations/{citation_id}/fix", json.object().put("day", day).finish())
+}

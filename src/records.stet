@@ -98,3 +98,14 @@ pub fn new_appeal_step(draft: Draft) -> Writable<AppealSteps> {
 
   AppealSteps.rows()
 }
+
+pub type Fixes {}
+Fixes is tables.Shared { name = "fix" }
+
+pub fn fixes(view: Viewpoint) -> sql.Rows<Fixes> { entered(Fixes.rows(), view) }
+
+pub fn new_fix(draft: Draft) -> Writable<Fixes> {
+  proved require draft.kind == :fix
+
+  Fixes.rows()
+}

@@ -72,12 +72,17 @@ pub fn Control.chain_on(self, company_id: Int, day: Date) -> List<Int> {
   chain
 }
 
+// The mine's operator on that day, and then every company above it. Each is there once.
+pub fn Control.companies_over(self, mine_id: Int, day: Date) -> List<Int> {
+  if @operator_on(mine_id, day) is some(record) { @chain_on(record.operator_id, day) } else { [] }
+}
+
 // The companies that answer for a mine on some day.
 pub data Controllers is Json { operator_id: Int, parent_ids: List<Int> }
 
 pub fn Control.controllers_on(self, mine_id: Int, day: Date) -> Controllers? {
-  operator_id = (try @operator_on(mine_id, day)).operator_id
-  Controllers { operator_id, parent_ids: @chain_on(operator_id, day)[1..] }
+  companies = @companies_over(mine_id, day)
+  Controllers { operator_id: try companies.first(), parent_ids: companies[1..] }
 }
 
 // A loop can only close on a day when some record starts.
