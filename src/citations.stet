@@ -18,7 +18,7 @@ import ./records
 import ./register
 import ./rules/control { Controllers }
 import ./rules/finality { AppealStep, Status }
-import ./visits { Visit }
+import ./rules/tally { Visit }
 
 pub fn add_routes(edit router: http.Router<Text>) {
   router.change("POST /visits/:id/citations", add_citation)

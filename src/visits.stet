@@ -1,7 +1,5 @@
 // Inspectors enter their visits, one for each day at a mine.
 import json { Json }
-import sql { Row }
-import time { Date }
 import server/db { Page, Tx }
 import server/http { Created, SignedIn }
 import server/verbs { Verbs }
@@ -10,14 +8,13 @@ import ./ledger { Viewpoint }
 import ./ownership
 import ./records
 import ./register
+import ./rules/tally { Visit }
 import ./rules/thresholds { Hours }
 
 pub fn add_routes(edit router: http.Router<Text>) {
   router.change("POST /mines/:id/visits", add_visit)
   router.query("GET /mines/:id/visits", list_visits)
 }
-
-pub data Visit is Json, Row { id: Int, mine_id: Int, day: Date, hours: Hours }
 
 // A team's hours are added together, so they may pass 24.
 type VisitHours = Hours where 0 < it <= 10_000

@@ -1,0 +1,142 @@
+// Adds up each company's violations and inspection hours, and lists the repeat offenders.
+import json { Json }
+import sql { Row }
+import time { Date }
+import ./control { Control }
+import ./finality { AppealStep, Status }
+import ./thresholds { Hours, Policy, Window }
+
+pub data Visit is Json, Row { id: Int, mine_id: Int, day: Date, hours: Hours }
+
+// The part of a citation that's needed to count it.
+pub data Finding is Row { id: Int, mine_id: Int, occurred_on: Date, appeal_by: Date }
+
+// All that a tally goes by. Citations are judged as they stood on the window's last day.
+pub data Facts {
+  window: Window,
+  control: Control,
+  visits: List<Visit>,
+  findings: List<Finding>,
+  steps: Map<Int, List<AppealStep>>,  // by citation
+}
+
+fn Facts.status_of(self, finding: Finding) -> Status {
+  if @steps.get(finding.id) is some(steps) {
+    return finality.status_on(finding.appeal_by, steps, @window.last_day)
+  }
+
+  finality.status_on(finding.appeal_by, [], @window.last_day)
+}
+
+// The companies whose figures include what happened at this mine on this day.
+pub fn Facts.charged(self, mine_id: Int, day: Date) -> List<Int> {
+  if @window.has(day) { @control.companies_over(mine_id, day) } else { [] }
+}
+
+// A total for each company.
+type Totals = Map<Int, Int>
+
+fn total(totals: Totals, company_id: Int) -> Int { totals.get(company_id) else 0 }
+
+fn add_to_each(edit totals: Totals, company_ids: [Int], amount: Int) {
+  proved require every at in 0..company_ids.size { not company_ids[..at].has(company_ids[at]) }
+  claim every id: Int {
+    total(totals, id) == total(old totals, id) + if company_ids.has(id) { amount } else { 0 }
+  }
+
+  for id in company_ids { totals.get_or_insert(id, 0) += amount }
+}
+
+fn Facts.count_citations(self, status: Status) -> Totals {
+  // A citation adds one to each company that controlled its mine that day, and nothing to any
+  // other.
+  claim every id: Int {
+    total(result, id) == @findings.count(finding => {
+      @status_of(finding) == status and @charged(finding.mine_id, finding.occurred_on).has(id)
+    })
+  }
+
+  var totals = Totals()
+  for finding in @findings {
+    if @status_of(finding) == status {
+      add_to_each(edit totals, @charged(finding.mine_id, finding.occurred_on), 1)
+    }
+  }
+
+  totals
+}
+
+// In hundredths of an hour.
+fn Facts.sum_hours(self) -> Totals {
+  claim every id: Int {
+    total(result, id) == @visits.sum(visit => if @charged(visit.mine_id, visit.day).has(id) {
+      visit.hours.units
+    } else {
+      0
+    })
+  }
+
+  var totals = Totals()
+  for visit in @visits {
+    add_to_each(edit totals, @charged(visit.mine_id, visit.day), visit.hours.units)
+  }
+
+  totals
+}
+
+pub data Standing is Json, Row { company_id: Int, violations: Int, under_appeal: Int, hours: Hours }
+
+pub type Tally { violations: Totals, under_appeal: Totals, hours: Totals }
+
+pub fn Facts.tally(self) -> Tally {
+  claim every id: Int {
+    result.standing(id).violations == @findings.count(finding => {
+      @status_of(finding) == :final and @charged(finding.mine_id, finding.occurred_on).has(id)
+    })
+  }
+
+  claim every id: Int {
+    result.standing(id).hours.units
+      == @visits.sum(visit => if @charged(visit.mine_id, visit.day).has(id) {
+        visit.hours.units
+      } else {
+        0
+      })
+  }
+
+  Tally {
+    violations: @count_citations(:final),
+    under_appeal: @count_citations(:under_appeal),
+    hours: @sum_hours(),
+  }
+}
+
+pub fn Tally.standing(self, company_id: Int) -> Standing {
+  Standing {
+    company_id,
+    violations: total(@violations, company_id),
+    under_appeal: total(@under_appeal, company_id),
+    hours: Hours.units(total(@hours, company_id)),
+  }
+}
+
+pub fn Standing.meets(self, policy: Policy) -> Bool { policy.is_met_by(@violations, @hours) }
+
+// The companies that are due for closer inspection, with the most violations first.
+pub fn Tally.repeat_offenders(self, policy: Policy) -> List<Standing> {
+  claim every listed in result {
+    listed == @standing(listed.company_id) and listed.meets(policy)
+  }
+
+  claim every id: Int {
+    if @standing(id).meets(policy) { result.has(@standing(id)) }
+  }
+
+  var listed = List<Standing>()
+  for id, _ in @violations {
+    standing = @standing(id)
+    if standing.meets(policy) { listed.push(standing) }
+  }
+
+  listed.sorted_by(standing => (-standing.violations, standing.company_id))
+}
