@@ -19,6 +19,7 @@ import ./hazards
 import ./ownership
 import ./policies
 import ./register
+import ./standings
 import ./visits
 
 fn add_routes(edit router: http.Router<Text>) {
@@ -31,6 +32,7 @@ fn add_routes(edit router: http.Router<Text>) {
   citations.add_routes(edit router)
   appeals.add_routes(edit router)
   hazards.add_routes(edit router)
+  standings.add_routes(edit router)
   router.health("/healthz", () => true)
 }
 

@@ -85,6 +85,22 @@ pub fn Control.controllers_on(self, mine_id: Int, day: Date) -> Controllers? {
   Controllers { operator_id: try companies.first(), parent_ids: companies[1..] }
 }
 
+// The records that say who controlled each of these mines on its day, in order of entry.
+pub fn Control.records_behind(
+  self,
+  occasions: [(Int, Date)],
+) -> (List<OperatorRecord>, List<ParentRecord>) {
+  var operators = Set<OperatorRecord>(), parents = Set<ParentRecord>()
+  for (mine_id, day) in Set.of(occasions) {
+    if @operator_on(mine_id, day) is some(record) { operators.add(record) }
+    parents.extend(
+      @companies_over(mine_id, day).filter_map(company_id => @parents_on(company_id, day))
+    )
+  }
+
+  (operators.keys().sorted_by(record => record.id), parents.keys().sorted_by(record => record.id))
+}
+
 // A loop can only close on a day when some record starts.
 pub fn Control.ever_owns_itself(self, company_id: Int) -> Bool {
   days = Set.of(@parents.values().flat_map(records => records.map(record => record.since)))

@@ -1,0 +1,100 @@
+// Repeat status. It's worked out from the records whenever it's asked for, so it follows each
+// ruling and sale at once, and can be worked out again for any earlier viewpoint.
+import json { Json }
+import time { Date }
+import server/db { Tx }
+import server/http
+import server/verbs { Verbs }
+import ./appeals
+import ./citations { Case, Citation }
+import ./ledger { Viewpoint }
+import ./ownership
+import ./policies
+import ./records
+import ./register { Company }
+import ./rules/control { OperatorRecord, ParentRecord }
+import ./rules/tally { Facts, Finding, Standing, Visit }
+import ./rules/thresholds { Policy, Window }
+
+pub fn add_routes(edit router: http.Router<Text>) {
+  router.query("GET /repeat-offenders", watchlist)
+  router.query("GET /companies/:id/evidence", evidence)
+}
+
+// What happened at these mines during the policy's window.
+fn facts_at(edit tx: Tx, view: Viewpoint, policy: Policy, mine_ids: [Int]) -> Facts {
+  window = policy.window_ending(view.on)
+  visits = tx.all<Visit>("""
+    select * from {records.visits(view)}
+    where mine_id = any({mine_ids}) and day between {window.first_day} and {window.last_day}
+    order by id
+    """)
+  findings = tx.all<Finding>("""
+    select id, mine_id, occurred_on, appeal_by from {citations.issued(view)}
+    where mine_id = any({mine_ids}) and occurred_on between {window.first_day} and {window.last_day}
+    """)
+
+  steps = appeals.steps_of(edit tx, view, findings.map(finding => finding.id))
+  Facts { window, control: ownership.control_of(edit tx, view, mine_ids), visits, findings, steps }
+}
+
+// The companies that are due for closer inspection.
+pub data Watchlist is Json { as_of: Int, policy: Policy, window: Window, companies: List<Standing> }
+
+pub fn watchlist(view: Viewpoint, edit tx: Tx) -> Watchlist {
+  policy = policies.policy_on(edit tx, view, view.on)
+  mine_ids = tx.all<Int>("select id from {records.mines(view)}")
+  facts = facts_at(edit tx, view, policy, mine_ids)
+  Watchlist {
+    as_of: view.as_of,
+    policy,
+    window: facts.window,
+    companies: facts.tally().repeat_offenders(policy),
+  }
+}
+
+// One company's standing, with every record that it rests on.
+pub data Evidence is Json {
+  as_of: Int,
+  company: Company,
+  policy: Policy,
+  window: Window,
+  standing: Standing,
+  is_repeat_offender: Bool,
+  citations: List<Case>,  // including those that don't count, whose status says why
+  visits: List<Visit>,
+  operator_records: List<OperatorRecord>,
+  parent_records: List<ParentRecord>,
+}
+
+pub fn evidence(view: Viewpoint, edit tx: Tx, id: Int) -> Evidence {
+  company = register.company(edit tx, view, id)
+  policy = policies.policy_on(edit tx, view, view.on)
+  mine_ids = ownership.mines_ever_under(edit tx, view, id)
+  facts = facts_at(edit tx, view, policy, mine_ids)
+  standing = facts.tally().standing(id)
+
+  visits = facts.visits.filter(visit => facts.charged(visit.mine_id, visit.day).has(id))
+  findings =
+    facts.findings.filter(finding => facts.charged(finding.mine_id, finding.occurred_on).has(id))
+  cited = tx.all<Citation>("""
+    select * from {citations.issued(view)} where id = any({findings.map(finding => finding.id)}) order by id
+    """)
+
+  occasions: List<(Int, Date)> = visits.map(visit => (visit.mine_id, visit.day))
+    + findings.map(finding => (finding.mine_id, finding.occurred_on))
+  (operator_records, parent_records) = facts.control.records_behind(occasions)
+
+  Evidence {
+    as_of: view.as_of,
+    company,
+    policy,
+    window: facts.window,
+    standing,
+    is_repeat_offender: standing.meets(policy),
+    citations: citations.cases(edit tx, view, cited),
+    visits,
+    operator_records,
+    parent_records,
+  }
+}
