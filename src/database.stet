@@ -154,5 +154,25 @@ pub Migrations is db.Schema {
     ),
     db_rules.on_update("fix_is_final", "fix", "false"),
     db_rules.on_delete("fix_is_kept", "fix", "false"),
+    db.step(
+      "create_decision",
+      """
+        create table decision (
+          id bigint primary key references entry,
+          day date not null,
+          reason text not null);
+        create table listing (
+          decision_id bigint not null references decision,
+          company_id bigint not null references company,
+          violations bigint not null,
+          under_appeal bigint not null,
+          hours numeric(20, 2) not null,
+          primary key (decision_id, company_id))
+        """,
+    ),
+    db_rules.on_update("decision_is_final", "decision", "false"),
+    db_rules.on_delete("decision_is_kept", "decision", "false"),
+    db_rules.on_update("listing_is_final", "listing", "false"),
+    db_rules.on_delete("listing_is_kept", "listing", "false"),
   ]
 }

@@ -25,6 +25,7 @@ pub table Kind | author: Role {
   citation     | :inspector
   appeal_step  | :appeals_officer
   fix          | :inspector
+  decision     | :supervisor
 }
 
 pub Kind is Json
@@ -64,9 +65,9 @@ pub Viewpoint is verbs.Caller<Text> {
     }
 
     if as_of is some(id) {
-      entry = tx.find<Entry>(Entry.rows(), id)
+      then = viewpoint_of(edit tx, id)
         else fail error.bad_request("`as_of` isn't an entry", code: "unknown_entry")
-      return Viewpoint { as_of: id, on: on else entry.recorded_on }
+      return Viewpoint { as_of: id, on: on else then.on }
     }
 
     Viewpoint {
@@ -74,6 +75,11 @@ pub Viewpoint is verbs.Caller<Text> {
       on: on else today,
     }
   }
+}
+
+// How things stood when this entry had just been made.
+pub fn viewpoint_of(edit tx: Tx, entry_id: Int) -> Viewpoint? {
+  Viewpoint { as_of: entry_id, on: (try tx.find<Entry>(Entry.rows(), entry_id)).recorded_on }
 }
 
 pub fn entries(view: Viewpoint) -> sql.Rows<Entry> {

@@ -14,6 +14,7 @@ import ./accounts
 import ./appeals
 import ./citations
 import ./database
+import ./decisions
 import ./entries
 import ./hazards
 import ./ownership
@@ -33,6 +34,7 @@ fn add_routes(edit router: http.Router<Text>) {
   appeals.add_routes(edit router)
   hazards.add_routes(edit router)
   standings.add_routes(edit router)
+  decisions.add_routes(edit router)
   router.health("/healthz", () => true)
 }
 

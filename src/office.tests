@@ -138,3 +138,7 @@ pub fn Office.appeal(self, citation_id: Int, action: Action, day: Str) -> Reply 
 pub fn Office.fix(self, citation_id: Int, day: Str) -> Reply {
   @inspector.post("/citations/{citation_id}/fix", json.object().put("day", day).finish())
 }
+
+pub fn Office.decide(self) -> Reply {
+  @supervisor.post("/decisions", `{"reason":"Quarterly review"}`)
+}

@@ -109,3 +109,27 @@ pub fn new_fix(draft: Draft) -> Writable<Fixes> {
 
   Fixes.rows()
 }
+
+pub type Decisions {}
+Decisions is tables.Shared { name = "decision" }
+
+pub fn decisions(view: Viewpoint) -> sql.Rows<Decisions> { entered(Decisions.rows(), view) }
+
+pub fn new_decision(draft: Draft) -> Writable<Decisions> {
+  proved require draft.kind == :decision
+
+  Decisions.rows()
+}
+
+pub type Listings {}
+Listings is tables.Shared { name = "listing" }
+
+pub fn listings(view: Viewpoint) -> sql.Rows<Listings> {
+  Listings.rows().read_only().where("decision_id <= {view.as_of}")
+}
+
+pub fn new_listing(draft: Draft) -> Writable<Listings> {
+  proved require draft.kind == :decision
+
+  Listings.rows()
+}
