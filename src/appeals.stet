@@ -3,6 +3,7 @@ import error
 import json { Json }
 import server/db { Tx }
 import server/http { Created, SignedIn }
+import server/row
 import server/verbs { Verbs }
 import ./citations
 import ./fields { Added, Day, Prose }
@@ -58,4 +59,12 @@ fn add_step(caller: SignedIn<Text>, edit tx: Tx, id: Int, new: NewStep) -> Creat
   })
 
   Created(Added { id: draft.id })
+}
+
+// Only a citation's last step can be withdrawn, so that filings and rulings still alternate.
+pub fn check_without_step(edit tx: Tx, before: Viewpoint, after: Viewpoint, id: Int) {
+  citation_id = row.required(tx.find<AppealStep>(records.appeal_steps(before), id)).citation_id
+  if last_step(edit tx, after, citation_id) is some(last) and last.id > id {
+    fail error.conflict("the appeal has a later step", code: "out_of_order")
+  }
 }

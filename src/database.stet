@@ -174,5 +174,12 @@ pub Migrations is db.Schema {
     db_rules.on_delete("decision_is_kept", "decision", "false"),
     db_rules.on_update("listing_is_final", "listing", "false"),
     db_rules.on_delete("listing_is_kept", "listing", "false"),
+    db.step(
+      "add_withdrawals",
+      """
+        alter table entry add column withdraws bigint references entry, add column reason text;
+        create unique index withdrawn_once on entry (withdraws) where withdraws is not null
+        """,
+    ),
   ]
 }

@@ -41,6 +41,8 @@ pub data Entry is Json, Row {
   account_id: Int,
   recorded_at: Moment,
   recorded_on: Date,
+  withdraws: Int?,  // an earlier entry of the same kind, which was a mistake
+  reason: Text?,    // for the withdrawal
 }
 
 Entry is tables.Shared { name = "entry" }
@@ -70,11 +72,14 @@ pub Viewpoint is verbs.Caller<Text> {
       return Viewpoint { as_of: id, on: on else then.on }
     }
 
-    Viewpoint {
-      as_of: row.required(tx.one<Int>("select last_id from {Counter.rows()}")),
-      on: on else today,
-    }
+    Viewpoint { as_of: latest(edit tx).as_of, on: on else today }
   }
+}
+
+// Today, with every entry that has been committed.
+pub fn latest(edit tx: Tx) -> Viewpoint {
+  as_of = row.required(tx.one<Int>("select last_id from {Counter.rows()}"))
+  Viewpoint { as_of, on: day_of(Clock.now()) }
 }
 
 // How things stood when this entry had just been made.
@@ -93,9 +98,16 @@ fn day_of(moment: Moment) -> Date { settings.Given<Zone>.get().to_local(moment).
 // The entry that a transaction is making. `view` is today, with all that has been entered.
 pub check Draft { pub id: Int, pub kind: Kind, pub view: Viewpoint }
 
+pub data Withdrawal { entry_id: Int, reason: Text }
+
 // Every change to the records starts here. The counter's row stays locked until the commit, so
 // changes take turns, what each has checked stays true, and entries are committed in order.
-pub fn begin(edit tx: Tx, caller: SignedIn<Text>, kind: Kind) -> Draft {
+pub fn begin(
+  edit tx: Tx,
+  caller: SignedIn<Text>,
+  kind: Kind,
+  withdrawal: Withdrawal? = none,
+) -> Draft {
   claim if succeeds { result.kind == kind and caller.role == Int(kind.author) }
 
   if caller.role != Int(kind.author) { fail error.forbidden("that needs the role {kind.author}") }
@@ -106,7 +118,14 @@ pub fn begin(edit tx: Tx, caller: SignedIn<Text>, kind: Kind) -> Draft {
   )
   now = Clock.now()
   today = day_of(now)
-  tx.insert(Entry.rows(), Entry { id, kind, account_id, recorded_at: now, recorded_on: today })
+  (withdraws, reason) = (withdrawal?.entry_id, withdrawal?.reason)
+  _ = tx.execute_one<Int>("""
+    insert into {Entry.rows()} (id, kind, account_id, recorded_at, recorded_on, withdraws, reason)
+    values ({id}, {kind}, {account_id}, {now}, {today}, {withdraws}, {reason})
+    on conflict (withdraws) where withdraws is not null do nothing returning id
+    """)
+    else fail error.conflict("that entry has already been withdrawn", code: "already_withdrawn")
+
   Draft { id, kind, view: Viewpoint { as_of: id, on: today } }
 }
 

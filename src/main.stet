@@ -22,6 +22,7 @@ import ./policies
 import ./register
 import ./standings
 import ./visits
+import ./withdrawals
 
 fn add_routes(edit router: http.Router<Text>) {
   accounts.add_routes(edit router)
@@ -35,6 +36,7 @@ fn add_routes(edit router: http.Router<Text>) {
   hazards.add_routes(edit router)
   standings.add_routes(edit router)
   decisions.add_routes(edit router)
+  withdrawals.add_routes(edit router)
   router.health("/healthz", () => true)
 }
 

@@ -142,3 +142,7 @@ pub fn Office.fix(self, citation_id: Int, day: Str) -> Reply {
 pub fn Office.decide(self) -> Reply {
   @supervisor.post("/decisions", `{"reason":"Quarterly review"}`)
 }
+
+pub fn withdraw(client: TestClient, entry_id: Int) -> Reply {
+  client.post("/entries/{entry_id}/withdrawal", `{"reason":"Entered in error"}`)
+}

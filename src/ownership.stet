@@ -4,6 +4,7 @@ import json { Json }
 import time { Date }
 import server/db { Page, Tx }
 import server/http { Created, SignedIn }
+import server/row
 import server/verbs { Verbs }
 import ./fields { Added, Day, Paging }
 import ./ledger { Viewpoint }
@@ -91,6 +92,18 @@ fn show_control(view: Viewpoint, edit tx: Tx, id: Int) -> Controllers {
   controllers(edit tx, view, mine.id, view.on)
 }
 
+// Refuses to withdraw a record if that leaves a visit or a violation with no operator. A mine that
+// has had an operator always has one, so only the earliest can be left out.
+pub fn check_without_operator(edit tx: Tx, before: Viewpoint, after: Viewpoint, id: Int) {
+  mine_id = row.required(tx.find<OperatorRecord>(records.operators(before), id)).mine_id
+  earliest = tx.one<Date>("""
+    select day from {records.visits(after)} where mine_id = {mine_id}
+    union all select occurred_on from {records.citations(after)} where mine_id = {mine_id}
+    order by 1 limit 1
+    """)
+  if earliest is some(day) { _ = controllers(edit tx, after, mine_id, day) }
+}
+
 // ## Parents
 
 data NewParents is Json { parent_ids: List<Int>, since: Day }
@@ -110,6 +123,12 @@ fn add_parents(caller: SignedIn<Text>, edit tx: Tx, id: Int, new: NewParents) ->
 
   refuse_loop(edit tx, draft.view, company.id)
   Created(Added { id: draft.id })
+}
+
+// Withdrawing a record lets the one before it run on, which may close a loop.
+pub fn check_without_parents(edit tx: Tx, before: Viewpoint, after: Viewpoint, id: Int) {
+  company_id = row.required(tx.find<ParentRecord>(records.parents(before), id)).company_id
+  refuse_loop(edit tx, after, company_id)
 }
 
 // Call this after changing the company's records.

@@ -11,6 +11,13 @@ fn entered<T: sql.Named>(rows: Writable<T>, view: Viewpoint) -> sql.Rows<T> {
   rows.read_only().where("id <= {view.as_of}")
 }
 
+// For the kinds of record that can be withdrawn.
+fn unwithdrawn<T: sql.Named>(rows: Writable<T>, view: Viewpoint) -> sql.Rows<T> {
+  entered(rows, view).where("""
+    id not in (select entry.withdraws from {ledger.entries(view)} where entry.withdraws is not null)
+    """)
+}
+
 pub type Companies {}
 Companies is tables.Shared { name = "company" }
 
@@ -36,7 +43,7 @@ pub fn new_mine(draft: Draft) -> Writable<Mines> {
 pub type Operators {}
 Operators is tables.Shared { name = "operator_record" }
 
-pub fn operators(view: Viewpoint) -> sql.Rows<Operators> { entered(Operators.rows(), view) }
+pub fn operators(view: Viewpoint) -> sql.Rows<Operators> { unwithdrawn(Operators.rows(), view) }
 
 pub fn new_operator(draft: Draft) -> Writable<Operators> {
   proved require draft.kind == :operator
@@ -47,7 +54,7 @@ pub fn new_operator(draft: Draft) -> Writable<Operators> {
 pub type Parents {}
 Parents is tables.Shared { name = "parent_record" }
 
-pub fn parents(view: Viewpoint) -> sql.Rows<Parents> { entered(Parents.rows(), view) }
+pub fn parents(view: Viewpoint) -> sql.Rows<Parents> { unwithdrawn(Parents.rows(), view) }
 
 pub fn new_parents(draft: Draft) -> Writable<Parents> {
   proved require draft.kind == :parents
@@ -58,7 +65,7 @@ pub fn new_parents(draft: Draft) -> Writable<Parents> {
 pub type Policies {}
 Policies is tables.Shared { name = "policy" }
 
-pub fn policies(view: Viewpoint) -> sql.Rows<Policies> { entered(Policies.rows(), view) }
+pub fn policies(view: Viewpoint) -> sql.Rows<Policies> { unwithdrawn(Policies.rows(), view) }
 
 pub fn new_policy(draft: Draft) -> Writable<Policies> {
   proved require draft.kind == :policy
@@ -69,7 +76,7 @@ pub fn new_policy(draft: Draft) -> Writable<Policies> {
 pub type Visits {}
 Visits is tables.Shared { name = "visit" }
 
-pub fn visits(view: Viewpoint) -> sql.Rows<Visits> { entered(Visits.rows(), view) }
+pub fn visits(view: Viewpoint) -> sql.Rows<Visits> { unwithdrawn(Visits.rows(), view) }
 
 pub fn new_visit(draft: Draft) -> Writable<Visits> {
   proved require draft.kind == :visit
@@ -91,7 +98,9 @@ pub fn new_citation(draft: Draft) -> Writable<Citations> {
 pub type AppealSteps {}
 AppealSteps is tables.Shared { name = "appeal_step" }
 
-pub fn appeal_steps(view: Viewpoint) -> sql.Rows<AppealSteps> { entered(AppealSteps.rows(), view) }
+pub fn appeal_steps(view: Viewpoint) -> sql.Rows<AppealSteps> {
+  unwithdrawn(AppealSteps.rows(), view)
+}
 
 pub fn new_appeal_step(draft: Draft) -> Writable<AppealSteps> {
   proved require draft.kind == :appeal_step
@@ -102,7 +111,7 @@ pub fn new_appeal_step(draft: Draft) -> Writable<AppealSteps> {
 pub type Fixes {}
 Fixes is tables.Shared { name = "fix" }
 
-pub fn fixes(view: Viewpoint) -> sql.Rows<Fixes> { entered(Fixes.rows(), view) }
+pub fn fixes(view: Viewpoint) -> sql.Rows<Fixes> { unwithdrawn(Fixes.rows(), view) }
 
 pub fn new_fix(draft: Draft) -> Writable<Fixes> {
   proved require draft.kind == :fix

@@ -1,0 +1,91 @@
+import keys
+import tasks
+import server/scenarios
+import ./office { added, refusal, with_office, withdraw }
+
+with scenarios, Keys, keys.KeyChecks = office.fake_keys()
+
+test "a withdrawn visit loses its hours but not its citations, and earlier reads still have it" {
+  with_office(staff => {
+    _ = added(staff.set_policy())
+    acme = staff.company("ACME")
+    visit = added(staff.visit(staff.mine("PIT", acme), "2026-06-01", hours: 80))
+    cited = added(staff.cite(visit, "C1"))
+
+    expect withdraw(staff.registrar, visit).status() == 403
+    id = added(withdraw(staff.inspector, visit))
+    now = staff.get("/companies/{acme}/evidence")
+    expect now.int_at("visits.size") == 0 and now.int_at("standing.violations") == 1
+    expect staff.get("/companies/{acme}/evidence?as_of={cited}").int_at("visits.size") == 1
+    expect staff.get("/entries/{id}").int_at("withdraws") == visit
+
+    expect refusal(withdraw(staff.inspector, visit)) == "409 already_withdrawn"
+    expect refusal(withdraw(staff.inspector, id)) == "409 permanent"
+    expect refusal(withdraw(staff.inspector, cited)) == "409 permanent"
+    expect refusal(withdraw(staff.supervisor, added(staff.decide()))) == "409 permanent"
+    expect withdraw(staff.inspector, 99).status() == 404
+  })
+}
+
+test "no withdrawal leaves a visit or a violation without an operator" {
+  with_office(staff => {
+    _ = added(staff.set_policy())
+    (seller, buyer) = (staff.company("SELLER"), staff.company("BUYER"))
+    mine = staff.mine("PIT", seller)
+    first = staff.get("/mines/{mine}/operators").int_at("items.0.id")
+    sale = added(staff.sell(mine, buyer, "2026-06-01"))
+
+    early = added(staff.visit(mine, "2026-05-31"))
+    expect refusal(withdraw(staff.registrar, first)) == "409 no_operator"
+    _ = added(withdraw(staff.inspector, early))
+    _ = added(staff.cite(added(staff.visit(mine, "2026-06-01")), "C1", occurred_on: "2026-05-31"))
+    expect refusal(withdraw(staff.registrar, first)) == "409 no_operator"
+
+    _ = added(withdraw(staff.registrar, sale))
+    expect staff.get("/mines/{mine}/control").int_at("operator_id") == seller
+  })
+}
+
+test "a visit and the withdrawal of its operator can't both get in" {
+  with_office(staff => {
+    mine = staff.mine("PIT", staff.company("ACME"))
+    record = staff.get("/mines/{mine}/operators").int_at("items.0.id")
+    visit_at = each(0, 1)
+    replies = tasks.map_index(2, i => if i == visit_at {
+      staff.visit(mine, "2026-06-01")
+    } else {
+      withdraw(staff.registrar, record)
+    })
+
+    expect replies.map(reply => reply.status()).sorted() == [201, 409]
+  })
+}
+
+test "a withdrawal can't bring back a loop of owners" {
+  with_office(staff => {
+    (a, b) = (staff.company("A"), staff.company("B"))
+    _ = added(staff.set_parents(a, [b]))
+    freed = added(staff.set_parents(a, [], "2026-01-01"))
+    bought = added(staff.set_parents(b, [a], "2026-02-01"))
+    expect refusal(withdraw(staff.registrar, freed)) == "409 ownership_loop"
+    _ = added(withdraw(staff.registrar, bought))
+    _ = added(withdraw(staff.registrar, freed))
+  })
+}
+
+test "an appeal is withdrawn from its last step back, and a withdrawn fix reopens its hazard" {
+  with_office(staff => {
+    _ = added(staff.set_policy())
+    mine = staff.mine("PIT", staff.company("ACME"))
+    cited = staff.violation(mine, "2026-06-01")
+    filing = added(staff.appeal(cited, :filed, "2026-06-02"))
+    ruling = added(staff.appeal(cited, :cancelled, "2026-06-03"))
+    expect refusal(withdraw(staff.officer, filing)) == "409 out_of_order"
+    _ = added(withdraw(staff.officer, ruling))
+    expect staff.get("/citations/{cited}").text_at("status") == "under_appeal"
+
+    _ = added(withdraw(staff.inspector, added(staff.fix(cited, "2026-06-05"))))
+    expect staff.get("/mines/{mine}/hazards").int_at("items.size") == 1
+    _ = added(staff.fix(cited, "2026-06-06"))
+  })
+}
