@@ -43,14 +43,16 @@ pub data Office {
   supervisor: TestClient,
 }
 
-pub fn with_office(scene: fn(Office)) {
-  with_server(() => scene(Office {
+pub fn hire_all() -> Office {
+  Office {
     inspector: hire("ida", :inspector),
     registrar: hire("reg", :registrar),
     officer: hire("abe", :appeals_officer),
     supervisor: hire("sue", :supervisor),
-  }))
+  }
 }
+
+pub fn with_office(scene: fn(Office)) { with_server(() => scene(hire_all())) }
 
 // The id of what a request added.
 pub fn added(reply: Reply) -> Int {

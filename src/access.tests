@@ -1,0 +1,102 @@
+import server/access_test { Customer }
+import server/db
+import server/request_search
+import server/scenarios { anonymous }
+import server/test_db
+import ./office { Office, added, admin, listing, with_office, with_server, withdraw }
+
+with scenarios, Keys, keys.KeyChecks = office.fake_keys()
+
+test "each kind of record can be entered and withdrawn by just one role" {
+  with_office(staff => {
+    _ = added(staff.set_policy())
+    acme = staff.company("ACME")
+    mine = staff.mine("PIT", acme)
+    visit = added(staff.visit(mine, "2026-06-01"))
+    cited = added(staff.cite(visit, "C1"))
+    policy = `{"since":"2026-01-01","window_days":9,"min_violations":1,"min_per_100_hours":1,"appeal_days":9}`
+
+    writes: List<(scenarios.TestClient, Text, Text)> = [
+      (staff.registrar, "/companies", listing("NEW")),
+      (staff.registrar, "/mines", listing("NEW")),
+      (
+        staff.registrar,
+        "/mines/{mine}/operators",
+        json.object().put("operator_id", acme).put("since", "2026-01-01").finish(),
+      ),
+      (staff.registrar, "/companies/{acme}/parents", `{"parent_ids":[],"since":"2026-01-01"}`),
+      (staff.inspector, "/mines/{mine}/visits", `{"day":"2026-06-01","hours":1}`),
+      (staff.inspector, "/visits/{visit}/citations", `{"number":"C2","description":"Dust"}`),
+      (staff.inspector, "/citations/{cited}/fix", `{"day":"2026-06-01"}`),
+      (
+        staff.officer,
+        "/citations/{cited}/appeal",
+        `{"action":"filed","day":"2026-06-01","reason":"No"}`,
+      ),
+      (staff.supervisor, "/policies", policy),
+      (staff.supervisor, "/decisions", `{"reason":"Review"}`),
+    ]
+
+    everyone = [staff.registrar, staff.inspector, staff.officer, staff.supervisor, admin()]
+    for (author, path, body) in writes {
+      others = everyone.filter(client => client.name != author.name)
+      expect anonymous().post(path, body).status() == 401
+      for other in others { expect other.post(path, body).status() == 403 }
+      id = added(author.post(path, body))
+      for other in others { expect withdraw(other, id).status() == 403 }
+    }
+
+    for path in [
+      "/entries",
+      "/repeat-offenders",
+      "/citations/{cited}",
+      "/companies/{acme}/evidence",
+    ] {
+      expect anonymous().get(path).status() == 401
+      for client in everyone { expect client.get(path).status() == 200 }
+    }
+  })
+}
+
+// Enters one of each kind of record.
+fn fill(staff: Office, prefix: Str) {
+  _ = added(staff.set_policy(min_violations: 1))
+  (operator, parent) = (staff.company("{prefix}-OP"), staff.company("{prefix}-PARENT"))
+  _ = added(staff.set_parents(operator, [parent]))
+  cited = staff.violation(staff.mine("{prefix}-PIT", operator), "2026-06-01")
+  _ = added(staff.appeal(cited, :filed, "2026-06-02"))
+  _ = added(staff.appeal(cited, :upheld, "2026-06-03"))
+  _ = added(withdraw(staff.inspector, added(staff.fix(cited, "2026-06-03"))))
+  _ = staff.get("/decisions/{added(staff.decide())}/evidence/{parent}")
+}
+
+const record_tables: [Literal] = [
+  "entry", "company", "mine", "operator_record", "parent_record", "policy", "visit", "citation",
+  "appeal_step", "fix", "decision", "listing",
+]
+
+test "the database itself refuses to change or delete a record" {
+  with_office(staff => {
+    fill(staff, "A")
+    with db.Pool = db.new_pool(), db.Db = test_db.of_scene() {
+      for table in record_tables {
+        (name, column) =
+          (Sql.name(table), Sql.name(if table == "listing" { "hours" } else { "id" }))
+        expect db.one<Int>(db.unchecked("select count(*) from {name}")) is some(count) and count > 0
+        expect db.execute(db.unchecked("update {name} set {column} = {column}")) fails
+        expect db.execute(db.unchecked("delete from {name}")) fails
+      }
+    }
+  })
+}
+
+fn set_up(name: Str) -> Customer {
+  staff = office.hire_all()
+  fill(staff, name.upper_ascii())
+  Customer { people: [admin(), staff.registrar, staff.inspector, staff.officer, staff.supervisor] }
+}
+
+test "no request makes the server panic or answer 500" (seed: request_search.Seed) {
+  set_time_limit(5m)
+  request_search.run(scene => with_server(scene), seed, set_up, requests: 300)
+}
