@@ -33,10 +33,15 @@ fn add_routes(edit router: http.Router<Text>) {
   visits.add_routes(edit router)
   citations.add_routes(edit router)
   appeals.add_routes(edit router)
-  hazards.add_routes(edit router)
-  standings.add_routes(edit router)
-  decisions.add_routes(edit router)
   withdrawals.add_routes(edit router)
+
+  // These may go through a whole window's records.
+  router.with(http.Options { cpu: 30s, memory: 1 << 30, time_limit: 60s }, group => {
+    hazards.add_routes(edit group)
+    standings.add_routes(edit group)
+    decisions.add_routes(edit group)
+  })
+
   router.health("/healthz", () => true)
 }
 
@@ -61,6 +66,7 @@ pub fn main() {
 
   // Changes take turns by the ledger's lock, and each then has to see what the last one committed.
   var opened = db.open_from_settings(db.all_read_committed())
+  opened.idle_transaction_timeout = 30s  // A large tally is added up between two statements.
   opened.migrate<database.Migrations>()
 
   cores.each(config.core_count(port), _ => {

@@ -106,7 +106,8 @@ pub fn check_without_operator(edit tx: Tx, before: Viewpoint, after: Viewpoint, 
 
 // ## Parents
 
-data NewParents is Json { parent_ids: List<Int>, since: Day }
+type ParentIds = List<Int> where it.size <= 100
+data NewParents is Json { parent_ids: ParentIds, since: Day }
 
 fn add_parents(caller: SignedIn<Text>, edit tx: Tx, id: Int, new: NewParents) -> Created<Added> {
   draft = ledger.begin(edit tx, caller, :parents)

@@ -105,7 +105,6 @@ pub fn Control.records_behind(
 pub fn Control.ever_owns_itself(self, company_id: Int) -> Bool {
   days = Set.of(@parents.values().flat_map(records => records.map(record => record.since)))
   days.any(
-    day => @parent_ids_on(company_id, day)
-      .any(parent_id => @chain_on(parent_id, day).has(company_id))
+    day => @chain_on(company_id, day).any(above => @parent_ids_on(above, day).has(company_id))
   )
 }

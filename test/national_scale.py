@@ -1,0 +1,112 @@
+#!/usr/bin/env python3
+"""Runs the built server on a large country's year of records, with many people writing at once."""
+import json
+import os
+import subprocess
+import time
+import urllib.error
+import urllib.request
+from concurrent.futures import ThreadPoolExecutor
+
+COMPANIES, MINES, VISITS = 5_000, 15_000, 200_000
+ADMIN_TOKEN = "the-admin-token-for-this-script"
+
+# Each kind of record has its own million ids. The companies make a tree under company 1, in which
+# most have two parents. Each visit has a citation, and every fifth of those is under appeal.
+RECORDS = f"""
+insert into company select n, 'C' || n, 'Company ' || n from generate_series(1, {COMPANIES}) n;
+insert into mine select 1e6 + n, 'M' || n, 'Mine ' || n from generate_series(1, {MINES}) n;
+insert into parent_record select 2e6 + n, n, array[greatest(n / 10, 1), n / 11 + 1], date '2000-01-01' + n
+  from generate_series(2, {COMPANIES}) n;
+insert into operator_record select 3e6 + n, 1e6 + 1 + n % {MINES}, 1 + n * 7 % ({COMPANIES} - 1),
+  case when n <= {MINES} then date '2020-01-01' else current_date - n % 400 end
+  from generate_series(1, 2 * {MINES}) n;
+insert into visit select 4e6 + n, 1e6 + 1 + n % {MINES}, current_date - 40 - n % 307, 8
+  from generate_series(1, {VISITS}) n;
+insert into citation select id + 1e6, 'V' || id, id, mine_id, 'Loose roof', day, day, day + 30 from visit;
+insert into appeal_step select id + 1e6, id, 'filed', issued_on, 'Disputed' from citation where id % 5 = 0;
+"""
+KINDS = {"company": "company", "mine": "mine", "parent_record": "parents", "operator_record": "operator",
+         "visit": "visit", "citation": "citation", "appeal_step": "appeal_step"}
+
+
+def load_records():
+    # The role may not turn foreign keys off, so the rows wait in temporary tables for their entries.
+    script = "".join(f"create temp table {table} (like public.{table});" for table in KINDS) + RECORDS
+    for table, kind in KINDS.items():
+        script += f"""
+            insert into entry select id, '{kind}', 1, now(), current_date from {table};
+            analyze entry;
+            insert into public.{table} select * from {table};
+            analyze public.{table};"""
+    script += "update ledger set last_id = (select max(id) from entry);"
+    subprocess.run(["psql", "-q", "-v", "ON_ERROR_STOP=1", os.environ["DATABASE_URL"]],
+                   input=script, text=True, check=True)
+
+
+def call(token, path, body=None):
+    request = urllib.request.Request(
+        os.environ["URL"] + path, None if body is None else json.dumps(body).encode(),
+        {"Authorization": f"Bearer {token}", "Content-Type": "application/json"})
+    with urllib.request.urlopen(request, timeout=120) as reply:
+        return json.load(reply)
+
+
+def timed(token, path, body=None):
+    start = time.monotonic()
+    reply = call(token, path, body)
+    print(f"{time.monotonic() - start:6.2f} s  {path}", flush=True)
+    return reply
+
+
+def wait_until_serving():
+    for _ in range(300):
+        try:
+            return call(ADMIN_TOKEN, "/entries")
+        except urllib.error.URLError:
+            time.sleep(0.1)
+    raise SystemExit("the server didn't start")
+
+
+def hire(role):
+    account = call(ADMIN_TOKEN, "/accounts", {"name": role, "role": role})
+    return call(ADMIN_TOKEN, f"/accounts/{account['id']}/token", {})["token"]
+
+
+def check():
+    wait_until_serving()
+    load_records()
+    inspector, registrar, supervisor = hire("inspector"), hire("registrar"), hire("supervisor")
+    call(supervisor, "/policies", {"since": "2020-01-01", "window_days": 365, "min_violations": 10,
+                                   "min_per_100_hours": 9.5, "appeal_days": 30})
+
+    # Company 1 is above every mine by many paths, and still has each citation once.
+    top = {"company_id": 1, "violations": VISITS * 4 // 5, "under_appeal": VISITS // 5, "hours": VISITS * 8}
+    assert timed(inspector, "/repeat-offenders")["companies"][0] == top
+
+    # Inspectors go on entering visits while the decision is made.
+    visit = {"day": "2020-01-01", "hours": 1}
+    with ThreadPoolExecutor(32) as pool:
+        deciding = pool.submit(timed, supervisor, "/decisions", {"reason": "Yearly review"})
+        ids = list(pool.map(lambda _: call(inspector, "/mines/1000001/visits", visit)["id"], range(300)))
+    decision = deciding.result()["id"]
+    ids = sorted(ids + [decision])
+    assert ids == list(range(ids[0], ids[0] + 301))
+
+    timed(registrar, f"/companies/{COMPANIES}/parents",
+          {"parent_ids": [*range(4000, 4100)], "since": "1999-01-01"})
+    assert timed(inspector, f"/decisions/{decision}")["companies"][0] == top
+    assert len(timed(inspector, "/companies/1/hazards")["items"]) == 100
+    timed(inspector, "/companies/4000/evidence")
+
+    evidence = timed(inspector, f"/decisions/{decision}/evidence/1")
+    assert evidence["standing"] == top
+    assert len(evidence["citations"]) == len(evidence["visits"]) == VISITS
+
+
+server = subprocess.Popen([os.environ["PROGRAM"]], env={**os.environ, "ADMIN_TOKEN": ADMIN_TOKEN})
+try:
+    check()
+finally:
+    server.terminate()
+    server.wait()
