@@ -28,6 +28,23 @@ pub data Control {
 }
 
 pub fn Control.new(operators: [OperatorRecord], parents: [ParentRecord]) -> Control {
+  // No record is lost, or filed under another mine or company.
+  claim every record in operators {
+    result.operators.get(record.mine_id) is some(filed) and filed.has(record)
+  }
+
+  claim every id, filed in result.operators {
+    every record in filed { record.mine_id == id and operators.has(record) }
+  }
+
+  claim every record in parents {
+    result.parents.get(record.company_id) is some(filed) and filed.has(record)
+  }
+
+  claim every id, filed in result.parents {
+    every record in filed { record.company_id == id and parents.has(record) }
+  }
+
   Control {
     operators: operators.group_by(record => record.mine_id),
     parents: parents.group_by(record => record.company_id),
@@ -35,10 +52,20 @@ pub fn Control.new(operators: [OperatorRecord], parents: [ParentRecord]) -> Cont
 }
 
 pub fn Control.operator_on(self, mine_id: Int, day: Date) -> OperatorRecord? {
+  claim result
+    == if @operators.get(mine_id) is some(filed) { dated.in_force(filed, day) } else { none }
+
+  // A buyer never answers for a day before it took over.
+  claim if result is some(record) { record.since <= day }
+
   dated.in_force(try @operators.get(mine_id), day)
 }
 
 pub fn Control.parents_on(self, company_id: Int, day: Date) -> ParentRecord? {
+  claim result
+    == if @parents.get(company_id) is some(filed) { dated.in_force(filed, day) } else { none }
+  claim if result is some(record) { record.since <= day }
+
   dated.in_force(try @parents.get(company_id), day)
 }
 
@@ -74,6 +101,19 @@ pub fn Control.chain_on(self, company_id: Int, day: Date) -> List<Int> {
 
 // The mine's operator on that day, and then every company above it. Each is there once.
 pub fn Control.companies_over(self, mine_id: Int, day: Date) -> List<Int> {
+  claim result.first() == @operator_on(mine_id, day)?.operator_id
+  claim every company_id in result {
+    if @parents_on(company_id, day) is some(record) {
+      every parent_id in record.parent_ids { result.has(parent_id) }
+    }
+  }
+
+  claim every at in 1..result.size {
+    any below in 0..at {
+      @parents_on(result[below], day) is some(record) and record.parent_ids.has(result[at])
+    }
+  }
+
   if @operator_on(mine_id, day) is some(record) { @chain_on(record.operator_id, day) } else { [] }
 }
 

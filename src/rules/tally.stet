@@ -21,6 +21,9 @@ pub data Facts {
 }
 
 fn Facts.status_of(self, finding: Finding) -> Status {
+  claim result
+    == finality.status_on(finding.appeal_by, @steps.get(finding.id) else [], @window.last_day)
+
   if @steps.get(finding.id) is some(steps) {
     return finality.status_on(finding.appeal_by, steps, @window.last_day)
   }
@@ -30,6 +33,12 @@ fn Facts.status_of(self, finding: Finding) -> Status {
 
 // The companies whose figures include what happened at this mine on this day.
 pub fn Facts.charged(self, mine_id: Int, day: Date) -> List<Int> {
+  claim every id: Int {
+    result.has(id)
+      == (@window.first_day <= day <= @window.last_day
+        and @control.companies_over(mine_id, day).has(id))
+  }
+
   if @window.has(day) { @control.companies_over(mine_id, day) } else { [] }
 }
 
