@@ -14,3 +14,21 @@
 5. A company is listed for closer inspection exactly when it meets the inspectorate's own thresholds.
 6. The evidence for an earlier decision reads the same for ever, whatever is entered or corrected afterward.
 7. Only inspectors enter visits and citations, only registry staff record control, and only appeals officers decide appeals.
+
+## Other rules
+- Control changes at the start of its day, so a violation on the day of a sale is the buyer's.
+- Control and thresholds may be dated in the past or the future. A sale that's reported late gives the buyer the violations from its date on. Of two records for one day, the later entry wins.
+- A joint venture's citations and hours count in full for each of its parents. Shares of ownership aren't recorded.
+- A company has at most 100 direct parents, and can't be above itself on any day.
+- A mine's last operator answers for it until there's another. A visit or a violation needs an operator on its day.
+- Visits, appeal steps and fixes can't be dated in the future, and nor can a read's `on`.
+- A citation is issued on its visit's day, even if it's entered later. It needs thresholds in force on that day, whose `appeal_days` fix its deadline for good. If it isn't appealed, it's final from the day after the deadline.
+- Filings and rulings alternate, in order of date. So a ruling can itself be appealed.
+- The window is `window_days` long, and ends with the day that's asked about. A company that has enough violations in it and no hours is listed.
+- An official number is used once among companies, once among mines and once among citations.
+- Records of control, thresholds, visits, fixes and a citation's last appeal step can be withdrawn. Companies, mines, citations, decisions and withdrawals can't. A mistaken citation is cancelled through an appeal.
+- Withdrawing a visit takes away its hours, but its citations stand. To correct the hours, withdraw the visit and enter it again.
+- A withdrawal is refused if it would leave a visit or a violation with no operator, or close a loop of owners.
+- `as_of` without `on` shows the day on which that entry was made.
+- A decision is always for today. Its evidence ignores `on`.
+- An account has one role. An admin can read the records, but can't enter any.

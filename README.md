@@ -1,3 +1,93 @@
 # Mine records
 
-An HTTP service for a mines inspectorate, which keeps its data in Postgres. SPEC.md says what it is for.
+An HTTP service for a mines inspectorate. It charges each violation to whoever controlled the mine that day, lists the companies that meet the inspectorate's thresholds for closer inspection, and rebuilds the evidence for any earlier decision.
+
+Every record is a numbered entry in a ledger in Postgres, and is never changed. Repeat status is worked out from the entries each time that it's asked for. NOTES.md has the rules, and the questions that are open.
+
+## Running it
+
+It needs Postgres 14 or later. `stet build` writes tmp/main, and the second line below runs that on a development database, at http://127.0.0.1:8080.
+
+    export ADMIN_TOKEN=$(openssl rand -hex 16)
+    kit/bin/with-database tmp/main
+
+In production, set `DATABASE_URL` and run the program itself. `TIME_ZONE`, such as `Australia/Perth`, decides which day is today, and is UTC by default. `HOST`, `PORT` and `HOSTS` say where it listens, and which names it answers to.
+
+With the same `ADMIN_TOKEN`, this enters a violation on an empty database, sells the mine, and shows that the seller is listed while the buyer has the hazard:
+
+```sh
+post() { curl -sS "127.0.0.1:8080$2" -H "Authorization: Bearer $1" --json "$3"; }
+get() { curl -sS "127.0.0.1:8080$1" -H "Authorization: Bearer $ADMIN_TOKEN"; echo; }
+value() { sed 's/.*:"*\([^"}]*\).*/\1/'; }
+hire() {
+  id=$(post "$ADMIN_TOKEN" /accounts "{\"name\":\"$1\",\"role\":\"$2\"}" | value)
+  post "$ADMIN_TOKEN" "/accounts/$id/token" '' | value
+}
+rosa=$(hire Rosa registrar) ivan=$(hire Ivan inspector) sue=$(hire Sue supervisor)
+
+post "$sue" /policies '{"since":"2020-01-01","window_days":3650,"min_violations":1,"min_per_100_hours":10,"appeal_days":30}'
+post "$rosa" /companies '{"number":"C-1","name":"Seller Coal"}'             # id 2
+post "$rosa" /companies '{"number":"C-2","name":"Buyer Coal"}'              # id 3
+post "$rosa" /mines '{"number":"46-01437","name":"North Pit"}'              # id 4
+post "$rosa" /mines/4/operators '{"operator_id":2,"since":"2020-01-01"}'
+post "$ivan" /mines/4/visits '{"day":"2026-05-04","hours":7.5}'             # id 6
+post "$ivan" /visits/6/citations '{"number":"9001","description":"Loose roof"}'
+post "$rosa" /mines/4/operators '{"operator_id":3,"since":"2026-06-01"}'
+post "$sue" /decisions '{"reason":"Quarterly review"}'                      # id 9
+
+get /repeat-offenders
+get /companies/3/hazards
+get /decisions/9/evidence/2
+```
+
+## The API
+
+Every request needs a bearer token. A write answers 201 with its entry's `id`, and can be retried safely under an `Idempotency-Key` header. A refusal is `{"error", "code"}`, where a conflict has a code such as `no_operator`.
+
+| Role | POST to | Body |
+|-|-|-|
+| `registrar` | `/companies`, `/mines` | `number`, `name` |
+| | `/mines/:id/operators` | `operator_id`, `since` |
+| | `/companies/:id/parents` | `parent_ids` (all of its direct parents from then on), `since` |
+| `inspector` | `/mines/:id/visits` | `day`, `hours` |
+| | `/visits/:id/citations` | `number`, `description`, and `occurred_on` if that was before the visit |
+| | `/citations/:id/fix` | `day` |
+| `appeals_officer` | `/citations/:id/appeal` | `action` (`filed`, `upheld` or `cancelled`), `day`, `reason` |
+| `supervisor` | `/policies` | `since`, `window_days`, `min_violations`, `min_per_100_hours`, `appeal_days` |
+| | `/decisions`, which adopts today's list | `reason` |
+| The role that made it | `/entries/:id/withdrawal`, for a mistake | `reason` |
+
+An `admin` adds staff with `POST /accounts` (`name`, `role`), lists them with `GET /accounts`, and hands out or revokes a token with `POST` or `DELETE /accounts/:id/token`.
+
+| Any role may GET | For |
+|-|-|
+| `/repeat-offenders` | The companies that are due for closer inspection |
+| `/companies/:id/evidence` | A company's figures, with the citations, appeals, visits and records of control behind them |
+| `/decisions`, `/decisions/:id` | The lists that were adopted |
+| `/decisions/:id/evidence/:company_id` | The evidence as it was then, whether or not the company was listed |
+| `/companies/:id/hazards`, `/mines/:id/hazards` | Unfixed hazards |
+| `/citations/:id`, `/mines/:id/citations` | Whose a citation is, its appeal, and who holds its hazard |
+| `/mines/:id/control` | The operator and all of its parents |
+| `/mines/:id/operators`, `/companies/:id/parents`, `/mines/:id/visits` | Their histories |
+| `/companies`, `/mines`, each with `?number=` or `/:id` | The registers |
+| `/policy`, `/policies` | The thresholds in force, and all that have been set |
+| `/entries`, `/entries/:id` | Who entered what, and when |
+
+These take `?on=2026-05-31` for how things stood on an earlier day, and `?as_of=7` to leave out all that was entered after entry 7. So `as_of` with a ruling's id shows what was on record when it was made. Lists that have `items` come in pages of up to 100: pass a page's `next` as `?after=`.
+
+## What's proved, and what's tested
+
+Proved, of the calculations in src/rules, for whatever records they're given:
+- A mine's operator on a day, and a company's parents, come from the latest record to have started by then. Adding a sale doesn't change which record holds on any earlier day.
+- The companies over a mine are its operator and every parent above it that day, and no others.
+- A citation is final just when its last appeal step upheld it, or it has had none and the time to appeal is over. Once it's appealed, only a ruling against the company makes it final.
+- A company's violations are exactly the final citations in the window from mines that it was over at the time, each counted once. Its hours are those of the visits chosen in the same way.
+- A company is listed exactly when it has at least `min_violations`, and at least `min_per_100_hours` for every 100 hours. Nothing is rounded.
+
+It's also proved that a table of records is only opened for writing to a caller who has the role that src/ledger.stet gives that kind of record.
+
+Only tested, by examples and against a plain model over random histories: that the SQL hands those calculations the right records, that hazards pass to a new operator, that loops of owners are refused, and that `as_of` and a decision's evidence never change. Examples also test which role is given each kind of record, writes that race, lost replies and crashes.
+
+Checked at run time: the database refuses to update or delete a record, and a decision's rebuilt figures are compared with the stored ones on every call.
+
+test/national_scale.py runs the built program on 15,000 mines, with 200,000 visits and as many citations in the window. The list takes about 2 seconds, and other writes wait that long while a decision is made.
