@@ -134,11 +134,11 @@ pub fn Standing.meets(self, policy: Policy) -> Bool { policy.is_met_by(@violatio
 // The companies that are due for closer inspection, with the most violations first.
 pub fn Tally.repeat_offenders(self, policy: Policy) -> List<Standing> {
   claim every listed in result {
-    listed == @standing(listed.company_id) and listed.meets(policy)
+    listed == @standing(listed.company_id) and policy.is_met_by(listed.violations, listed.hours)
   }
 
   claim every id: Int {
-    if @standing(id).meets(policy) { result.has(@standing(id)) }
+    if policy.is_met_by(@standing(id).violations, @standing(id).hours) { result.has(@standing(id)) }
   }
 
   var listed = List<Standing>()
