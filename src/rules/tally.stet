@@ -105,6 +105,18 @@ pub fn Facts.tally(self) -> Tally {
   }
 
   claim every id: Int {
+    result.standing(id).under_appeal == @findings.count(finding => {
+      @status_of(finding) == :under_appeal
+        and @charged(finding.mine_id, finding.occurred_on).has(id)
+    })
+  }
+
+  // However many ways it controls a mine, no company has more citations than were issued.
+  claim every id: Int {
+    result.standing(id).violations + result.standing(id).under_appeal <= @findings.size
+  }
+
+  claim every id: Int {
     result.standing(id).hours.units
       == @visits.sum(visit => if @charged(visit.mine_id, visit.day).has(id) {
         visit.hours.units
@@ -121,6 +133,8 @@ pub fn Facts.tally(self) -> Tally {
 }
 
 pub fn Tally.standing(self, company_id: Int) -> Standing {
+  claim result.company_id == company_id
+
   Standing {
     company_id,
     violations: total(@violations, company_id),
@@ -129,7 +143,14 @@ pub fn Tally.standing(self, company_id: Int) -> Standing {
   }
 }
 
-pub fn Standing.meets(self, policy: Policy) -> Bool { policy.is_met_by(@violations, @hours) }
+pub fn Standing.meets(self, policy: Policy) -> Bool {
+  // Citations under appeal play no part. The rate and the hours are each in hundredths.
+  claim result
+    == (@violations >= policy.min_violations
+      and @violations * 100 * 100 * 100 >= policy.min_per_100_hours.units * @hours.units)
+
+  policy.is_met_by(@violations, @hours)
+}
 
 // The companies that are due for closer inspection, with the most violations first.
 pub fn Tally.repeat_offenders(self, policy: Policy) -> List<Standing> {
@@ -139,6 +160,20 @@ pub fn Tally.repeat_offenders(self, policy: Policy) -> List<Standing> {
 
   claim every id: Int {
     if policy.is_met_by(@standing(id).violations, @standing(id).hours) { result.has(@standing(id)) }
+  }
+
+  // No company is listed twice.
+  claim every at in 0..result.size {
+    every earlier in 0..at { result[earlier].company_id != result[at].company_id }
+  }
+
+  // Of two with as many violations, the one that was registered first comes first.
+  claim every at in 0..result.size {
+    every earlier in 0..at {
+      result[earlier].violations > result[at].violations
+        or (result[earlier].violations == result[at].violations
+          and result[earlier].company_id < result[at].company_id)
+    }
   }
 
   var listed = List<Standing>()
