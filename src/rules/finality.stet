@@ -68,9 +68,56 @@ pub type Refusal = already_under_appeal | not_under_appeal | out_of_order
 
 // Filings and rulings alternate, in order of date. So a ruling can itself be appealed.
 pub fn refusal(issued_on: Date, last: AppealStep?, action: Action, day: Date) -> Refusal? {
+  claim (result is none)
+    == if last is some(step) {
+      step.day <= day and (step.action == :filed) != (action == :filed)
+    } else {
+      issued_on <= day and action == :filed
+    }
+
+  // The reason that's given is true.
+  claim if result == :already_under_appeal { action == :filed and last?.action == :filed }
+  claim if result == :not_under_appeal { action != :filed and last?.action != :filed }
+  claim if result == :out_of_order { day < (last?.day else issued_on) }
+
   is_open = last?.action == :filed
   if action == :filed and is_open { return :already_under_appeal }
   if action != :filed and not is_open { return :not_under_appeal }
   if day < (last?.day else issued_on) { return :out_of_order }
   none
+}
+
+// These steps are in order of both entry and date, and none is from before the citation.
+spec fn are_in_order(issued_on: Date, steps: [AppealStep]) -> Bool {
+  every at in 0..steps.size {
+    issued_on <= steps[at].day and every earlier in 0..at {
+      steps[earlier].id < steps[at].id and steps[earlier].day <= steps[at].day
+    }
+  }
+}
+
+// `refusal` looks only at the last step to be entered, whereas `status_on` goes by dates. They
+// agree because a step that's accepted keeps the steps in order.
+pub proof fn accepted_step_takes_effect(
+  issued_on: Date,
+  appeal_by: Date,
+  before: [AppealStep],
+  after: [AppealStep],
+  step: AppealStep,
+  day: Date,
+) {
+  require are_in_order(issued_on, before), every earlier in before { earlier.id < step.id }
+  require refusal(issued_on, before.last(), step.action, step.day) is none
+  require after == before + [step], step.day <= day
+  claim are_in_order(issued_on, after)
+
+  // Only a citation that's under appeal gets a ruling, and it can't be appealed twice at once.
+  claim (status_on(appeal_by, before, day) == :under_appeal) == (step.action != :filed)
+
+  // No appeal or ruling is accepted and then ignored.
+  claim status_on(appeal_by, after, day) == match step.action {
+    :filed => Status.under_appeal
+    :upheld => :final
+    :cancelled => :cancelled
+  }
 }
