@@ -114,6 +114,8 @@ pub fn Control.companies_over(self, mine_id: Int, day: Date) -> List<Int> {
     }
   }
 
+  claim every at in 0..result.size { not result[..at].has(result[at]) }
+
   if @operator_on(mine_id, day) is some(record) { @chain_on(record.operator_id, day) } else { [] }
 }
 
@@ -121,6 +123,13 @@ pub fn Control.companies_over(self, mine_id: Int, day: Date) -> List<Int> {
 pub data Controllers is Json { operator_id: Int, parent_ids: List<Int> }
 
 pub fn Control.controllers_on(self, mine_id: Int, day: Date) -> Controllers? {
+  claim result?.operator_id == @operator_on(mine_id, day)?.operator_id
+
+  // The companies that are shown are the ones whose figures it counts in.
+  claim if result is some(found) {
+    [found.operator_id] + found.parent_ids == @companies_over(mine_id, day)
+  }
+
   companies = @companies_over(mine_id, day)
   Controllers { operator_id: try companies.first(), parent_ids: companies[1..] }
 }
@@ -130,15 +139,70 @@ pub fn Control.records_behind(
   self,
   occasions: [(Int, Date)],
 ) -> (List<OperatorRecord>, List<ParentRecord>) {
+  // Each record that an occasion rests on is there.
+  claim every (mine_id, day) in occasions {
+    if @operator_on(mine_id, day) is some(record) { result.0.has(record) }
+  }
+
+  claim every (mine_id, day) in occasions {
+    every company_id in @companies_over(mine_id, day) {
+      if @parents_on(company_id, day) is some(record) { result.1.has(record) }
+    }
+  }
+
+  // No other is.
+  claim every record in result.0 {
+    any (mine_id, day) in occasions { @operator_on(mine_id, day) == record }
+  }
+
+  claim every record in result.1 {
+    any (mine_id, day) in occasions {
+      any company_id in @companies_over(mine_id, day) { @parents_on(company_id, day) == record }
+    }
+  }
+
+  claim result.0.all_distinct(record => record) and result.1.all_distinct(record => record)
+  claim every at in 1..result.0.size { result.0[at - 1].id <= result.0[at].id }
+  claim every at in 1..result.1.size { result.1[at - 1].id <= result.1[at].id }
+
+  distinct = Set.of(occasions).keys()
   var operators = Set<OperatorRecord>(), parents = Set<ParentRecord>()
-  for (mine_id, day) in Set.of(occasions) {
+  for at, (mine_id, day) in distinct {
+    invariant every done in distinct[..at] {
+      if @operator_on(done.0, done.1) is some(record) { operators.has(record) }
+    }
+
+    invariant every done in distinct[..at] {
+      every above in @companies_over(done.0, done.1) {
+        if @parents_on(above, done.1) is some(record) { parents.has(record) }
+      }
+    }
+
+    invariant every record in operators {
+      any done in occasions { @operator_on(done.0, done.1) == record }
+    }
+
+    invariant every record in parents {
+      any done in occasions {
+        any above in @companies_over(done.0, done.1) { @parents_on(above, done.1) == record }
+      }
+    }
+
     if @operator_on(mine_id, day) is some(record) { operators.add(record) }
     parents.extend(
       @companies_over(mine_id, day).filter_map(company_id => @parents_on(company_id, day))
     )
   }
 
-  (operators.keys().sorted_by(record => record.id), parents.keys().sorted_by(record => record.id))
+  prove every done in occasions {
+    every above in @companies_over(done.0, done.1) {
+      if @parents_on(above, done.1) is some(record) { parents.has(record) }
+    }
+  } by {
+    prove distinct.has(done)
+  }
+
+  (dated.in_order_of_entry(operators), dated.in_order_of_entry(parents))
 }
 
 // A loop can only close on a day when some record starts.

@@ -34,6 +34,15 @@ pub fn in_force<T: Dated + Copy + Equal>(records: [T], day: Date) -> T? {
   latest
 }
 
+pub fn in_order_of_entry<T: Dated + Copy + Key>(records: Set<T>) -> List<T> {
+  claim every record in records { result.has(record) }
+  claim every record in result { records.has(record) }
+  claim result.all_distinct(record => record)
+  claim every at in 1..result.size { result[at - 1].entry_id() <= result[at].entry_id() }
+
+  records.keys().sorted_by(record => record.entry_id())
+}
+
 // A sale changes nothing about the days before it.
 pub proof fn earlier_days_are_kept<T: Dated + Copy + Equal>(
   before: [T],
