@@ -4,6 +4,8 @@ import sql { Row }
 import time { Date }
 import ./dated { Dated }
 
+part proofs/control
+
 // From the start of the day `since`, this company runs the mine.
 pub data OperatorRecord is Json, Row { id: Int, mine_id: Int, operator_id: Int, since: Date }
 
@@ -205,10 +207,41 @@ pub fn Control.records_behind(
   (dated.in_order_of_entry(operators), dated.in_order_of_entry(parents))
 }
 
+fn Control.owns_itself_on(self, company_id: Int, day: Date) -> Bool {
+  claim result == any above in @chain_on(company_id, day) {
+    @parents_on(above, day) is some(record) and record.parent_ids.has(company_id)
+  }
+
+  @chain_on(company_id, day).any(above => @parent_ids_on(above, day).has(company_id))
+}
+
+// The days on which some company's parents are set.
+fn Control.start_days(self) -> List<Date> {
+  claim every _, filed in @parents {
+    every record in filed { result.has(record.since) }
+  }
+
+  var days = Set<Date>()
+  for _, filed in @parents { days.extend(filed.map(record => record.since)) }
+  days.keys()
+}
+
 // A loop can only close on a day when some record starts.
 pub fn Control.ever_owns_itself(self, company_id: Int) -> Bool {
-  days = Set.of(@parents.values().flat_map(records => records.map(record => record.since)))
-  days.any(
-    day => @chain_on(company_id, day).any(above => @parent_ids_on(above, day).has(company_id))
-  )
+  claim every day: Date {
+    if @owns_itself_on(company_id, day) { result }
+  }
+
+  claim if result {
+    any day: Date { @owns_itself_on(company_id, day) }
+  }
+
+  days = @start_days()
+  if days.any(day => @owns_itself_on(company_id, day)) { return true }
+
+  prove every day: Date { not @owns_itself_on(company_id, day) } by {
+    no_loop_between_starts(self, company_id, days, day)
+  }
+
+  false
 }

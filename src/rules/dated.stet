@@ -24,6 +24,14 @@ pub fn in_force<T: Dated + Copy + Equal>(records: [T], day: Date) -> T? {
     }
   }
 
+  // Even a tie is settled the same way on every day.
+  claim if result is some(found) {
+    any at in 0..records.size {
+      records[at] == found
+        and every other in records[..at] { other.starts_on() > day or supersedes(found, other) }
+    }
+  }
+
   var latest: T? = none
   for record in records {
     if record.starts_on() > day { continue }
@@ -52,4 +60,13 @@ pub proof fn earlier_days_are_kept<T: Dated + Copy + Equal>(
 ) {
   require after == before + [sale], day < sale.starts_on()
   claim in_force(after, day)?.entry_id() == in_force(before, day)?.entry_id()
+}
+
+pub proof fn only_a_start_changes_it<T: Dated + Copy + Equal>(
+  records: [T],
+  first: Date,
+  last: Date,
+) {
+  require first <= last, every record in records { not (first < record.starts_on() <= last) }
+  claim in_force(records, first) == in_force(records, last)
 }
