@@ -121,6 +121,31 @@ pub fn Control.companies_over(self, mine_id: Int, day: Date) -> List<Int> {
   if @operator_on(mine_id, day) is some(record) { @chain_on(record.operator_id, day) } else { [] }
 }
 
+// However often a mine and the companies above it are sold afterward, the same companies answer
+// for an earlier day.
+pub proof fn later_sales_move_nothing(
+  operators: List<OperatorRecord>,
+  parents: List<ParentRecord>,
+  more_operators: List<OperatorRecord>,
+  more_parents: List<ParentRecord>,
+  mine_id: Int,
+  day: Date,
+) {
+  require dated.only_adds_later(operators, more_operators, day)
+  require dated.only_adds_later(parents, more_parents, day)
+
+  require Control(operators, parents) returns _, Control(more_operators, more_parents) returns _
+
+  spec before = Control(operators, parents)
+  spec after = Control(more_operators, more_parents)
+  claim after.operator_on(mine_id, day) == before.operator_on(mine_id, day)
+  claim every id: Int {
+    after.companies_over(mine_id, day).has(id) == before.companies_over(mine_id, day).has(id)
+  }
+
+  same_records_same_companies(before, after, mine_id, day)
+}
+
 // The companies that answer for a mine on some day.
 pub data Controllers is Json { operator_id: Int, parent_ids: List<Int> }
 

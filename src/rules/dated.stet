@@ -70,3 +70,15 @@ pub proof fn only_a_start_changes_it<T: Dated + Copy + Equal>(
   require first <= last, every record in records { not (first < record.starts_on() <= last) }
   claim in_force(records, first) == in_force(records, last)
 }
+
+// `after` has the records of `before`, in any order, and any others start after that day. No two
+// are the same entry.
+pub spec fn only_adds_later<T: Dated + Copy + Equal>(before: [T], after: [T], day: Date) -> Bool {
+  (every record in before { after.has(record) })
+    and (every record in after { before.has(record) or record.starts_on() > day })
+    and every record in after {
+      every other in after {
+        if other.entry_id() == record.entry_id() { other == record }
+      }
+    }
+}

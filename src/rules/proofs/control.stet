@@ -33,6 +33,18 @@ proof fn no_loop_between_starts(control: Control, company_id: Int, starts: [Date
   }
 }
 
+proof fn same_records_same_companies(one: Control, other: Control, mine_id: Int, day: Date) {
+  require one.operator_on(mine_id, day) == other.operator_on(mine_id, day)
+  require every id: Int { one.parents_on(id, day) == other.parents_on(id, day) }
+  claim every id: Int {
+    one.companies_over(mine_id, day).has(id) == other.companies_over(mine_id, day).has(id)
+  }
+
+  (ones, others) = (one.companies_over(mine_id, day), other.companies_over(mine_id, day))
+  chain_is_within(one, day, ones, others)
+  chain_is_within(other, day, others, ones)
+}
+
 // A group that has a chain's first company, and the parents of all its members, has the whole
 // chain.
 proof fn chain_is_within(control: Control, day: Date, chain: [Int], group: [Int]) {
