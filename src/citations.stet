@@ -1,40 +1,27 @@
 // Inspectors enter citations. Nothing stores whose a citation is, since that follows from who
 // controlled the mine on the day of the violation.
 import error
-import format { Flat }
 import json { Json }
-import sql { Row }
+import sql
 import time { Date }
 import server/db { Page, Tx }
 import server/http { Created, SignedIn }
 import server/verbs { Verbs }
 import ./appeals
 import ./fields { Added, Day, Number, Paging, Prose }
-import ./hazards { Fix }
+import ./hazards
 import ./ledger { Viewpoint }
 import ./ownership
 import ./policies
 import ./records
 import ./register
-import ./rules/control { Controllers }
-import ./rules/finality { AppealStep, Status }
+import ./rules/liability { Case, Citation }
 import ./rules/tally { Visit }
 
 pub fn add_routes(edit router: http.Router<Text>) {
   router.change("POST /visits/:id/citations", add_citation)
   router.query("GET /citations/:id", show_citation)
   router.query("GET /mines/:id/citations", list_citations)
-}
-
-pub data Citation is Json, Row {
-  id: Int,
-  number: Text,
-  visit_id: Int,
-  mine_id: Int,
-  description: Text,
-  occurred_on: Date,
-  issued_on: Date,
-  appeal_by: Date,
 }
 
 // Fails with 404 if there's none.
@@ -76,37 +63,14 @@ fn add_citation(caller: SignedIn<Text>, edit tx: Tx, id: Int, new: NewCitation) 
   )
 }
 
-// A citation, and how it stands.
-pub data Case is Json {
-  citation: Flat<Citation>,
-  charged_to: Controllers,
-  status: Status,
-  appeal: List<AppealStep>,
-  fix: Fix?,
-  hazard_held_by: Controllers?,  // none once it has been fixed
-}
-
 pub fn cases(edit tx: Tx, view: Viewpoint, citations: [Citation]) -> List<Case> {
   control = ownership.control_of(edit tx, view, citations.map(cited => cited.mine_id))
   ids = citations.map(cited => cited.id)
   steps = appeals.steps_of(edit tx, view, ids)
   fixes = hazards.fixes_of(edit tx, view, ids)
-  citations.map(cited => {
-    appeal: List<AppealStep> = steps.get(cited.id) else []
-    Case {
-      citation: Flat(cited),
-      charged_to: control.controllers_on(cited.mine_id, cited.occurred_on)
-        else panic("a cited mine had an operator"),
-      status: finality.status_on(cited.appeal_by, appeal, view.on),
-      appeal,
-      fix: fixes.get(cited.id),
-      hazard_held_by: if fixes.has(cited.id) {
-        none
-      } else {
-        control.controllers_on(cited.mine_id, view.on)
-      },
-    }
-  })
+  citations.map(
+    cited => cited.case_on(view.on, control, steps.get(cited.id) else [], fixes.get(cited.id))
+  )
 }
 
 pub fn page_of_cases(

@@ -1,6 +1,7 @@
 import keys
 import server/scenarios
 import ./office { added, refusal, with_office }
+import ./rules/control { Controllers }
 
 with scenarios, Keys, keys.KeyChecks = office.fake_keys()
 

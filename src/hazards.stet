@@ -2,25 +2,22 @@
 // Unlike the violation, the hazard goes with the mine.
 import error
 import json { Json }
-import sql { Row }
-import time { Date }
 import server/db { Page, Tx }
 import server/http { Created, SignedIn }
 import server/verbs { Verbs }
-import ./citations { Case }
+import ./citations
 import ./fields { Added, Day, Paging }
 import ./ledger { Viewpoint }
 import ./ownership
 import ./records
 import ./register
+import ./rules/liability { Case, Fix }
 
 pub fn add_routes(edit router: http.Router<Text>) {
   router.change("POST /citations/:id/fix", add_fix)
   router.query("GET /mines/:id/hazards", list_for_mine)
   router.query("GET /companies/:id/hazards", list_for_company)
 }
-
-pub data Fix is Json, Row { id: Int, citation_id: Int, day: Date }
 
 // The fix of each of these citations that had one by the viewpoint's day.
 pub fn fixes_of(edit tx: Tx, view: Viewpoint, citation_ids: [Int]) -> Map<Int, Fix> {
@@ -59,8 +56,7 @@ fn list_for_company(view: Viewpoint, edit tx: Tx, id: Int, paging: Paging) -> Pa
   company = register.company(edit tx, view, id)
   candidates = ownership.mines_ever_under(edit tx, view, company.id)
   control = ownership.control_of(edit tx, view, candidates)
-  mine_ids = candidates.filter(mine_id => control.companies_over(mine_id, view.on).has(company.id))
-  unfixed_at(edit tx, view, mine_ids, paging)
+  unfixed_at(edit tx, view, control.mines_under(company.id, view.on), paging)
 }
 
 fn unfixed_at(edit tx: Tx, view: Viewpoint, mine_ids: [Int], paging: Paging) -> Page<Case> {

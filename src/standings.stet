@@ -6,13 +6,14 @@ import server/db { Tx }
 import server/http
 import server/verbs { Verbs }
 import ./appeals
-import ./citations { Case, Citation }
+import ./citations
 import ./ledger { Viewpoint }
 import ./ownership
 import ./policies
 import ./records
 import ./register { Company }
 import ./rules/control { OperatorRecord, ParentRecord }
+import ./rules/liability { Case, Citation }
 import ./rules/tally { Facts, Finding, Standing, Visit }
 import ./rules/thresholds { Policy, Window }
 

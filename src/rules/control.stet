@@ -121,6 +121,15 @@ pub fn Control.companies_over(self, mine_id: Int, day: Date) -> List<Int> {
   if @operator_on(mine_id, day) is some(record) { @chain_on(record.operator_id, day) } else { [] }
 }
 
+// The mines that the company runs on that day, itself or through its subsidiaries.
+pub fn Control.mines_under(self, company_id: Int, day: Date) -> List<Int> {
+  claim every mine_id: Int {
+    result.has(mine_id) == @companies_over(mine_id, day).has(company_id)
+  }
+
+  @operators.keys().filter(mine_id => @companies_over(mine_id, day).has(company_id))
+}
+
 // However often a mine and the companies above it are sold afterward, the same companies answer
 // for an earlier day.
 pub proof fn later_sales_move_nothing(
