@@ -75,9 +75,7 @@ pub fn evidence(view: Viewpoint, edit tx: Tx, id: Int) -> Evidence {
   facts = facts_at(edit tx, view, policy, mine_ids)
   standing = facts.tally().standing(id)
 
-  visits = facts.visits.filter(visit => facts.charged(visit.mine_id, visit.day).has(id))
-  findings =
-    facts.findings.filter(finding => facts.charged(finding.mine_id, finding.occurred_on).has(id))
+  (visits, findings) = facts.charged_to(id)
   cited = tx.all<Citation>("""
     select * from {citations.issued(view)} where id = any({findings.map(finding => finding.id)}) order by id
     """)

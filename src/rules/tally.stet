@@ -143,6 +143,30 @@ pub fn Tally.standing(self, company_id: Int) -> Standing {
   }
 }
 
+// The visits and citations that a company's figures rest on, including citations that aren't final.
+pub fn Facts.charged_to(self, company_id: Int) -> (List<Visit>, List<Finding>) {
+  claim every visit: Visit {
+    result.0.has(visit)
+      == (@visits.has(visit) and @charged(visit.mine_id, visit.day).has(company_id))
+  }
+
+  claim every finding: Finding {
+    result.1.has(finding)
+      == (@findings.has(finding) and @charged(finding.mine_id, finding.occurred_on).has(company_id))
+  }
+
+  // Anyone who adds them up gets the company's figures.
+  spec standing = @tally().standing(company_id)
+  claim standing.hours.units == result.0.sum(visit => visit.hours.units)
+  claim standing.violations == result.1.count(finding => @status_of(finding) == :final)
+  claim standing.under_appeal == result.1.count(finding => @status_of(finding) == :under_appeal)
+
+  (
+    @visits.filter(visit => @charged(visit.mine_id, visit.day).has(company_id)),
+    @findings.filter(finding => @charged(finding.mine_id, finding.occurred_on).has(company_id)),
+  )
+}
+
 pub fn Standing.meets(self, policy: Policy) -> Bool {
   // Citations under appeal play no part. The rate and the hours are each in hundredths.
   claim result
