@@ -110,6 +110,11 @@ pub fn begin(
 ) -> Draft {
   claim if succeeds { result.kind == kind and caller.role == Int(kind.author) }
 
+  // SPEC.md gives these jobs to these roles, so the table of kinds can't hand them to others.
+  claim if succeeds and kind is :visit | :citation { caller.role == Int(Role.inspector) }
+  claim if succeeds and kind is :operator | :parents { caller.role == Int(Role.registrar) }
+  claim if succeeds and kind is :appeal_step { caller.role == Int(Role.appeals_officer) }
+
   if caller.role != Int(kind.author) { fail error.forbidden("that needs the role {kind.author}") }
   account_id = caller.id.to_int() else panic("an account's id is a number")
 
