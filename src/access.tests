@@ -62,6 +62,7 @@ test "each kind of record can be entered and withdrawn by just one role" {
 fn fill(staff: Office, prefix: Str) {
   _ = added(staff.set_policy(min_violations: 1))
   (operator, parent) = (staff.company("{prefix}-OP"), staff.company("{prefix}-PARENT"))
+  _ = staff.company("{prefix}-UNLISTED")
   _ = added(staff.set_parents(operator, [parent]))
   cited = staff.violation(staff.mine("{prefix}-PIT", operator), "2026-06-01")
   _ = added(staff.appeal(cited, :filed, "2026-06-02"))
@@ -72,7 +73,7 @@ fn fill(staff: Office, prefix: Str) {
 
 const record_tables: [Literal] = [
   "entry", "company", "mine", "operator_record", "parent_record", "policy", "visit", "citation",
-  "appeal_step", "fix", "decision", "listing",
+  "appeal_step", "fix", "decision", "listing", "unlisted",
 ]
 
 test "the database itself refuses to change or delete a record" {
@@ -81,7 +82,7 @@ test "the database itself refuses to change or delete a record" {
     with db.Pool = db.new_pool(), db.Db = test_db.of_scene() {
       for table in record_tables {
         (name, column) =
-          (Sql.name(table), Sql.name(if table == "listing" { "hours" } else { "id" }))
+          (Sql.name(table), Sql.name(if table is "listing" | "unlisted" { "hours" } else { "id" }))
         expect db.one<Int>(db.unchecked("select count(*) from {name}")) is some(count) and count > 0
         expect db.execute(db.unchecked("update {name} set {column} = {column}")) fails
         expect db.execute(db.unchecked("delete from {name}")) fails

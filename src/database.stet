@@ -181,5 +181,19 @@ pub Migrations is db.Schema {
         create unique index withdrawn_once on entry (withdraws) where withdraws is not null
         """,
     ),
+    db.step(
+      "create_unlisted",
+      """
+        create table unlisted (
+          decision_id bigint not null references decision,
+          company_id bigint not null references company,
+          violations bigint not null,
+          under_appeal bigint not null,
+          hours numeric(20, 2) not null,
+          primary key (decision_id, company_id))
+        """,
+    ).ignorable(),
+    db_rules.on_update("unlisted_is_final", "unlisted", "false").ignorable(),
+    db_rules.on_delete("unlisted_is_kept", "unlisted", "false").ignorable(),
   ]
 }

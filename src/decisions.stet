@@ -1,5 +1,5 @@
-// A supervisor adopts the day's list of companies for closer inspection. The list is stored, and
-// its evidence is rebuilt from the entries that came before it.
+// A supervisor adopts the day's list of companies for closer inspection. Every company's figures
+// are stored, and the evidence is rebuilt from the entries that came before it.
 import error
 import json { Json }
 import sql { Row }
@@ -23,13 +23,19 @@ pub fn add_routes(edit router: http.Router<Text>) {
 }
 
 data Decision is Json, Row { id: Int, day: Date, reason: Text }
-data Listing is Row { decision_id: Int, standing: Standing }
+data Figures is Row { decision_id: Int, standing: Standing }
 
 data NewDecision is Json { reason: Prose }
 
 fn add_decision(caller: SignedIn<Text>, edit tx: Tx, new: NewDecision) -> Created<Added> {
   draft = ledger.begin(edit tx, caller, :decision)
-  listed = standings.watchlist(draft.view, edit tx).companies
+  policy = policies.policy_on(edit tx, draft.view, draft.view.on)
+  tally = standings.tally_all(edit tx, draft.view, policy)
+  listed = tally.repeat_offenders(policy)
+  unlisted = tx.all<Int>("select id from {records.companies(draft.view)}")
+    .map(company_id => tally.standing(company_id))
+    .filter(standing => not standing.meets(policy))
+
   tx.insert(records.new_decision(draft), Decision {
     id: draft.id,
     day: draft.view.on,
@@ -38,7 +44,11 @@ fn add_decision(caller: SignedIn<Text>, edit tx: Tx, new: NewDecision) -> Create
 
   _ = tx.insert_all(
     records.new_listing(draft),
-    listed.map(standing => Listing { decision_id: draft.id, standing }),
+    listed.map(standing => Figures { decision_id: draft.id, standing }),
+  )
+  _ = tx.insert_all(
+    records.new_unlisted(draft),
+    unlisted.map(standing => Figures { decision_id: draft.id, standing }),
   )
   Created(Added { id: draft.id })
 }
@@ -90,11 +100,22 @@ fn show_evidence(view: Viewpoint, edit tx: Tx, id: Int, company_id: Int) -> Evid
   evidence = standings.evidence(then, edit tx, company_id)
 
   // If a later build counted in another way, its evidence would no longer be what was decided on.
-  stored = listed_by(edit tx, then, decision).first_where(listed => listed.company_id == company_id)
-  rebuilt: Standing? = if evidence.is_repeat_offender { evidence.standing } else { none }
-  if rebuilt != stored {
+  if not matches_stored(edit tx, then, decision, evidence) {
     fail error.new(500, "the evidence for company {company_id} no longer matches decision {id}")
   }
 
   evidence
+}
+
+fn matches_stored(edit tx: Tx, view: Viewpoint, decision: Decision, evidence: Evidence) -> Bool {
+  company_id = evidence.company.id
+  listed = listed_by(edit tx, view, decision).first_where(stored => stored.company_id == company_id)
+  if evidence.is_repeat_offender { return listed == evidence.standing }
+
+  // The first release stored no figures for a company that it left off.
+  unlisted = tx.one<Standing>("""
+    select company_id, violations, under_appeal, hours from {records.unlisted(view)}
+    where decision_id = {decision.id} and company_id = {company_id}
+    """)
+  listed is none and (unlisted is none or unlisted == evidence.standing)
 }

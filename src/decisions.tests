@@ -1,9 +1,12 @@
 import json
 import keys
 import tasks
+import server/db
 import server/scenarios { TestClient, day, kill, start, wait }
 import server/test_db
-import ./office { Office, added, with_office, withdraw }
+import ./database
+import ./main
+import ./office { Office, added, admin, with_office, withdraw }
 import ./rules/finality { Action }
 
 with scenarios, Keys, keys.KeyChecks = office.fake_keys()
@@ -116,6 +119,66 @@ test "a decision and its evidence read the same as each record behind them is wi
   })
 }
 
+// Writes to the database as another program could.
+fn behind_the_server(statement: sql.Statement) {
+  with db.Pool = db.new_pool(), db.Db = test_db.of_scene() { _ = db.execute(statement) }
+}
+
+// Each changes just one part of a company's standing.
+type Drift = hours | violations | under_appeal | verdict
+
+test "evidence that no longer matches its decision is refused, for a company on or off the list" {
+  with_office(staff => {
+    (acme, mine, _) = offender(staff)
+    is_listed = each(true, false)
+    _ = added(staff.set_policy(min_violations: if is_listed { 1 } else { 9 }))
+    cancelled = staff.violation(mine, "2026-07-01", hours: 1)
+    _ = added(staff.appeal(cancelled, :filed, "2026-07-02"))
+    _ = added(staff.appeal(cancelled, :cancelled, "2026-07-03"))
+    clean = staff.company("CLEAN")
+    id = added(staff.decide())
+    expect staff.get("/decisions/{id}/evidence/{acme}").json_at("is_repeat_offender")
+      == "{is_listed}"
+
+    // A row under an earlier entry's number stands in for a later build that counts differently.
+    behind_the_server(match each(Drift.all) {
+      :hours => db.unchecked("insert into visit values ({clean}, {mine}, '2026-08-01', 0.01)")
+      :violations => db.unchecked(
+        "insert into appeal_step values ({clean}, {cancelled}, 'upheld', '2026-08-01', '')"
+      )
+      :under_appeal => db.unchecked(
+        "insert into appeal_step values ({clean}, {cancelled}, 'filed', '2026-08-01', '')"
+      )
+      :verdict => db.unchecked(
+        "insert into policy values ({clean}, '2026-08-01', 365, {if is_listed { 9 } else { 1 }}, 10, 30)"
+      )
+    })
+
+    expect staff.get("/decisions/{id}/evidence/{acme}").status() == 500
+    expect staff.get("/decisions/{id}/evidence/{clean}").status() == 200
+    expect staff.get("/decisions/{id}").int_at("companies.size") == if is_listed { 1 } else { 0 }
+  })
+}
+
+// Decision 3 left company 2 off its list, and so stored nothing about it.
+const first_release_rows: Sql = """
+  insert into entry (id, kind, account_id, recorded_at, recorded_on) values
+    (1, 'policy', 1, now(), '2027-03-01'),
+    (2, 'company', 1, now(), '2027-03-01'),
+    (3, 'decision', 1, now(), '2027-03-01');
+  insert into policy values (1, '2020-01-01', 365, 2, 10, 30);
+  insert into company values (2, 'CLEAN', 'Clean Coal');
+  insert into decision values (3, '2027-03-01', 'Review');
+  update ledger set last_id = 3
+  """
+
+test "a decision from before every company's figures were stored still has its evidence" {
+  first_release_steps = database.Migrations.steps[..38]
+  test_db.run(main.main, first_release_steps, inserts: [first_release_rows], () => {
+    expect admin().get("/decisions/3/evidence/2").json_at("is_repeat_offender") == "false"
+  })
+}
+
 test "a decision that races an appeal goes by exactly the entries before it" {
   with_office(staff => {
     (acme, _, cited) = offender(staff)
@@ -138,9 +201,12 @@ test "a decision is saved whole or not at all, whatever fails" {
   set_time_limit(120s)
   with_office(staff => {
     _ = offender(staff)
+    _ = staff.company("CLEAN")
     _ = simulate(() => staff.decide())
     expect test_db.rows("select count(*) from decision")
       == test_db.rows("select count(*) from listing")
+    expect test_db.rows("select count(*) from decision")
+      == test_db.rows("select count(*) from unlisted")
     expect test_db.rows("select count(*) from entry") == test_db.rows("select last_id from ledger")
   })
 }

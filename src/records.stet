@@ -142,3 +142,17 @@ pub fn new_listing(draft: Draft) -> Writable<Listings> {
 
   Listings.rows()
 }
+
+// The figures of each company that a decision left off its list.
+pub type Unlisted {}
+Unlisted is tables.Shared { name = "unlisted" }
+
+pub fn unlisted(view: Viewpoint) -> sql.Rows<Unlisted> {
+  Unlisted.rows().read_only().where("decision_id <= {view.as_of}")
+}
+
+pub fn new_unlisted(draft: Draft) -> Writable<Unlisted> {
+  proved require draft.kind == :decision
+
+  Unlisted.rows()
+}

@@ -14,7 +14,7 @@ import ./records
 import ./register { Company }
 import ./rules/control { OperatorRecord, ParentRecord }
 import ./rules/liability { Case, Citation }
-import ./rules/tally { Facts, Finding, Standing, Visit }
+import ./rules/tally { Facts, Finding, Standing, Tally, Visit }
 import ./rules/thresholds { Policy, Window }
 
 pub fn add_routes(edit router: http.Router<Text>) {
@@ -39,18 +39,22 @@ fn facts_at(edit tx: Tx, view: Viewpoint, policy: Policy, mine_ids: [Int]) -> Fa
   Facts { window, control: ownership.control_of(edit tx, view, mine_ids), visits, findings, steps }
 }
 
-// The companies that are due for closer inspection.
-pub data Watchlist is Json { as_of: Int, policy: Policy, window: Window, companies: List<Standing> }
-
-pub fn watchlist(view: Viewpoint, edit tx: Tx) -> Watchlist {
-  policy = policies.policy_on(edit tx, view, view.on)
+// Every company's figures.
+pub fn tally_all(edit tx: Tx, view: Viewpoint, policy: Policy) -> Tally {
   mine_ids = tx.all<Int>("select id from {records.mines(view)}")
-  facts = facts_at(edit tx, view, policy, mine_ids)
+  facts_at(edit tx, view, policy, mine_ids).tally()
+}
+
+// The companies that are due for closer inspection.
+data Watchlist is Json { as_of: Int, policy: Policy, window: Window, companies: List<Standing> }
+
+fn watchlist(view: Viewpoint, edit tx: Tx) -> Watchlist {
+  policy = policies.policy_on(edit tx, view, view.on)
   Watchlist {
     as_of: view.as_of,
     policy,
-    window: facts.window,
-    companies: facts.tally().repeat_offenders(policy),
+    window: policy.window_ending(view.on),
+    companies: tally_all(edit tx, view, policy).repeat_offenders(policy),
   }
 }
 
