@@ -1,28 +1,36 @@
 // Compares the server with a slow model, over random histories in a small world. The model is
 // written from the rules in NOTES.md, and calls none of the server's code. Its days are days of
 // February 2027, and the server's today is 1 March.
-import json
+import format { Flat }
+import json { Json }
 import keys
 import random { Rng }
 import sim
 import server/scenarios { Reply }
-import ./office { Office, added, with_office, withdraw }
+import ./office { Office, added, refusal, with_office, withdraw }
+import ./rules/finality { Action, Status }
 import ./rules/thresholds
 
 with scenarios, Keys, keys.KeyChecks = office.fake_keys()
 
 const last_day = 9
-const window_days = 6
-const appeal_days = 1
+
+data Thresholds is Json {
+  window_days: Int,
+  min_violations: Int,
+  min_per_100_hours: Int,
+  appeal_days: Int,
+}
+
+data Cited { mine: Int, occurred: Int, appeal_by: Int }
 
 type Event =
+  | policy(Thresholds)
   | operator(mine: Int, company: Int)
   | parents(company: Int, parents: List<Int>)
   | visit(mine: Int, hours: Int)
-  | citation(mine: Int, occurred: Int)
-  | filed(Int)
-  | upheld(Int)
-  | cancelled(Int)
+  | citation(Cited)
+  | step(citation: Int, action: Action)
   | fix(Int)
 
 data Noted { id: Int, day: Int, event: Event }
@@ -33,6 +41,15 @@ data Model { companies: List<Int>, mines: List<Int>, history: List<Noted> = [] }
 // What had happened by the end of that day, in the order that it happened.
 fn Model.until(self, day: Int) -> List<Noted> {
   @history.filter(noted => noted.day <= day).sorted_by(noted => noted.day)
+}
+
+fn Model.policy(self, day: Int) -> Thresholds? {
+  var found: Thresholds? = none
+  for noted in @until(day) {
+    if noted.event is :policy(policy) { found = policy }
+  }
+
+  found
 }
 
 fn Model.operator(self, mine: Int, day: Int) -> Int? {
@@ -59,6 +76,21 @@ fn Model.controls(self, company: Int, mine: Int, day: Int) -> Bool {
   @operator(mine, day) is some(operator) and (operator == company or @owns(company, operator, day))
 }
 
+// Filings and rulings alternate in order of date, and there's at most one fix.
+fn Model.is_followed_up_in_order(self, citation: Noted, cited: Cited) -> Bool {
+  var is_open = false, since = citation.day
+  for noted in @history {
+    if noted.event is :step(id, action) and id == citation.id {
+      if noted.day < since or is_open == (action == :filed) { return false }
+      is_open = not is_open
+      since = noted.day
+    }
+  }
+
+  fixes = @history.filter(noted => noted.event == :fix(citation.id))
+  fixes.size <= 1 and fixes.all(fix => fix.day >= cited.occurred)
+}
+
 fn Model.is_sound(self) -> Bool {
   for day in 1..=last_day {
     if @companies.any(company => @owns(company, company, day)) { return false }
@@ -66,24 +98,26 @@ fn Model.is_sound(self) -> Bool {
 
   @history.all(noted => match noted.event {
     :visit(mine, _) => @operator(mine, noted.day) is not none
-    :citation(mine, occurred) => @operator(mine, occurred) is not none
+    :citation(cited) =>
+      @operator(cited.mine, cited.occurred) is not none and @is_followed_up_in_order(noted, cited)
     else => true
   })
 }
 
-fn Model.is_final(self, cited: Noted, day: Int) -> Bool {
-  var is_final = day > cited.day + appeal_days
+fn Model.status(self, id: Int, cited: Cited, day: Int) -> Status {
+  var status: Status = if day > cited.appeal_by { :final } else { :open_to_appeal }
   for noted in @until(day) {
-    if noted.event == :filed(cited.id) or noted.event == :cancelled(cited.id) { is_final = false }
-    if noted.event == :upheld(cited.id) { is_final = true }
+    if noted.event == :step(id, :filed) { status = :under_appeal }
+    if noted.event == :step(id, :upheld) { status = :final }
+    if noted.event == :step(id, :cancelled) { status = :cancelled }
   }
 
-  is_final
+  status
 }
 
 data Figures { violations: Int = 0, hours: Int = 0, hazards: Int = 0 }
 
-fn Model.figures(self, company: Int, today: Int) -> Figures {
+fn Model.figures(self, company: Int, today: Int, window_days: Int) -> Figures {
   var figures = Figures {}
   known = @until(today)
   for noted in known {
@@ -93,10 +127,11 @@ fn Model.figures(self, company: Int, today: Int) -> Figures {
       figures.hours += hours
     }
 
-    :citation(mine, occurred) = noted.event else continue
+    :citation(cited) = noted.event else continue
+    (mine, occurred) = (cited.mine, cited.occurred)
     if today - occurred < window_days
         and @controls(company, mine, occurred)
-        and @is_final(noted, today) {
+        and @status(noted.id, cited, today) == :final {
       figures.violations += 1
     }
 
@@ -131,14 +166,36 @@ fn Model.follow_up(edit self, staff: Office, edit rng: Rng, cited: Int, issued: 
   var day = issued
   for step in 0..rng.below(5) {
     day = min(day + rng.below(3), last_day)
-    match if step % 2 == 0 { 0 } else { 1 + rng.below(2) } {
-      0 => @note(staff.appeal(cited, :filed, february(day)), day, :filed(cited))
-      1 => @note(staff.appeal(cited, :upheld, february(day)), day, :upheld(cited))
-      else => @note(staff.appeal(cited, :cancelled, february(day)), day, :cancelled(cited))
-    }
+    action = Action.all[if step % 2 == 0 { 0 } else { 1 + rng.below(2) }]
+    @note(staff.appeal(cited, action, february(day)), day, :step(cited, action))
   }
 
   if rng.below(3) == 0 { @note(staff.fix(cited, february(day)), day, :fix(cited)) }
+}
+
+// Tries any step or a fix on an earlier citation, which the server may have to refuse.
+fn Model.come_back(edit self, staff: Office, edit rng: Rng, day: Int) {
+  citations = @history.filter(noted => noted.event is :citation(_))
+  cited = (rng.choice(citations) else return).id
+  if Action.all.get(rng.below(4)) is some(action) {
+    @note(staff.appeal(cited, action, february(day)), day, :step(cited, action))
+  } else {
+    @note(staff.fix(cited, february(day)), day, :fix(cited))
+  }
+}
+
+data NewPolicy is Json { since: Text, policy: Flat<Thresholds> }
+
+fn Model.set_policy(edit self, staff: Office, edit rng: Rng, day: Int) {
+  policy = Thresholds {
+    window_days: 2 + rng.below(7),
+    min_violations: 1 + rng.below(2),
+    min_per_100_hours: 5 * rng.below(4),
+    appeal_days: rng.below(3),
+  }
+
+  body = json.encode(NewPolicy { since: february(day), policy: Flat(policy) })
+  @note(staff.supervisor.post("/policies", body), day, :policy(policy))
 }
 
 fn Model.inspect(edit self, staff: Office, edit rng: Rng, mine: Int, day: Int) {
@@ -150,7 +207,12 @@ fn Model.inspect(edit self, staff: Office, edit rng: Rng, mine: Int, day: Int) {
   for at in 0..rng.below(3) {
     occurred = max(day - rng.below(2), 1)
     cited = staff.cite(added(visit), "V{added(visit)}-{at}", february(occurred))
-    @note(cited, day, :citation(mine, occurred))
+    policy = @policy(day) else {
+      expect cited.status() == 409
+      return
+    }
+
+    @note(cited, day, :citation(Cited { mine, occurred, appeal_by: day + policy.appeal_days }))
     if cited.status() == 201 { @follow_up(staff, edit rng, added(cited), day) }
   }
 }
@@ -160,7 +222,12 @@ fn Model.withdraw_one(edit self, staff: Office, edit rng: Rng) {
   reply = match noted.event {
     :operator(_, _) | :parents(_, _) => withdraw(staff.registrar, noted.id)
     :visit(_, _) | :fix(_) => withdraw(staff.inspector, noted.id)
-    else => return
+    :policy(_) => withdraw(staff.supervisor, noted.id)
+    :step(_, _) => withdraw(staff.officer, noted.id)
+    :citation(_) => {
+      expect refusal(withdraw(staff.inspector, noted.id)) == "409 permanent"
+      return
+    }
   }
 
   @expect_change(reply, (next, _) => next.history.retain(other => other.id != noted.id))
@@ -169,7 +236,7 @@ fn Model.withdraw_one(edit self, staff: Office, edit rng: Rng) {
 fn Model.step(edit self, staff: Office, edit rng: Rng) {
   (company, mine) = (pick(edit rng, @companies), pick(edit rng, @mines))
   day = 1 + rng.below(last_day)
-  match rng.below(10) {
+  match rng.below(15) {
     0..=1 => @note(staff.sell(mine, company, february(day)), day, :operator(mine, company))
     2..=4 => {
       var parents = List<Int>()
@@ -177,23 +244,40 @@ fn Model.step(edit self, staff: Office, edit rng: Rng) {
       @note(staff.set_parents(company, parents, february(day)), day, :parents(company, parents))
     }
     5..=8 => @inspect(staff, edit rng, mine, day)
+    9 => @set_policy(staff, edit rng, day)
+    10..=11 => @come_back(staff, edit rng, day)
     else => @withdraw_one(staff, edit rng)
   }
 }
 
+// A decision needs thresholds, and all of them may have been withdrawn.
+fn Model.decide(edit self, staff: Office, edit rng: Rng, today: Int) -> Int {
+  if @policy(today) is none {
+    expect refusal(staff.decide()) == "409 no_policy"
+    @set_policy(staff, edit rng, 1)
+  }
+
+  added(staff.decide())
+}
+
 fn Model.expect_agreement(self, staff: Office, as_of: Int, day: Int) {
   query = "?as_of={as_of}&on={february(day)}"
+  policy = @policy(day) else {
+    expect refusal(staff.get("/repeat-offenders{query}")) == "409 no_policy"
+    return
+  }
+
   var offenders = List<Int>()
   for company in @companies {
-    figures = @figures(company, day)
+    figures = @figures(company, day, policy.window_days)
     evidence = staff.get("/companies/{company}/evidence{query}")
     expect evidence.int_at("standing.violations") == figures.violations
     expect evidence.json_at("standing.hours") == "{figures.hours}.00"
     expect evidence.body.count(`"status":"final"`) == figures.violations
     expect staff.get("/companies/{company}/hazards{query}").int_at("items.size") == figures.hazards
 
-    // The thresholds are one violation, and one for every ten hours.
-    if figures.violations >= 1 and figures.violations * 10 >= figures.hours {
+    if figures.violations >= policy.min_violations
+        and figures.violations * 100 >= policy.min_per_100_hours * figures.hours {
       offenders.push(company)
     }
   }
@@ -207,9 +291,6 @@ test "the server agrees with a plain model, now and as of earlier entries" (seed
   set_time_limit(120s)
   with_office(staff => {
     var rng = random.new(seed)
-    _ = added(
-      staff.set_policy(min_violations: 1, window_days: window_days, appeal_days: appeal_days)
-    )
     var model = Model {
       companies: ["A", "B", "C", "D"].map(number => staff.company(number)),
       mines: ["M", "N"].map(
@@ -217,6 +298,7 @@ test "the server agrees with a plain model, now and as of earlier entries" (seed
       ),
     }
 
+    model.set_policy(staff, edit rng, 1)
     for mine in copy model.mines {
       (company, day) = (pick(edit rng, model.companies), 1 + rng.below(3))
       model.note(staff.sell(mine, company, february(day)), day, :operator(mine, company))
@@ -224,8 +306,9 @@ test "the server agrees with a plain model, now and as of earlier entries" (seed
 
     var snapshots = List<(Int, Model)>()
     for _ in 0..2 {
-      for _ in 0..15 { model.step(staff, edit rng) }
-      snapshots.push((added(staff.decide()), copy model))
+      for _ in 0..22 { model.step(staff, edit rng) }
+      decision = model.decide(staff, edit rng, last_day)
+      snapshots.push((decision, copy model))
     }
 
     for (as_of, snapshot) in snapshots {
