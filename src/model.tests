@@ -1,19 +1,20 @@
 // Compares the server with a slow model, over random histories in a small world. The model is
 // written from the rules in NOTES.md, and calls none of the server's code. Its days are days of
-// February 2027, and the server's today is 1 March.
+// March 2027, and they pass as the history is entered.
 import format { Flat }
 import json { Json }
 import keys
 import random { Rng }
 import sim
-import server/scenarios { Reply }
+import time { Date }
+import server/scenarios { Reply, move_clock }
 import ./office { Office, added, refusal, with_office, withdraw }
 import ./rules/finality { Action, Status }
-import ./rules/thresholds
+import ./rules/thresholds { Hours }
 
 with scenarios, Keys, keys.KeyChecks = office.fake_keys()
 
-const last_day = 9
+const last_day = 11  // No record starts later.
 
 data Thresholds is Json {
   window_days: Int,
@@ -36,17 +37,18 @@ type Event =
 data Noted { id: Int, day: Int, event: Event }
 
 // `history` has the entries that haven't been withdrawn.
-data Model { companies: List<Int>, mines: List<Int>, history: List<Noted> = [] }
+data Model { companies: List<Int>, mines: List<Int>, today: Int = 1, history: List<Noted> = [] }
 
 // What had happened by the end of that day, in the order that it happened.
 fn Model.until(self, day: Int) -> List<Noted> {
   @history.filter(noted => noted.day <= day).sorted_by(noted => noted.day)
 }
 
-fn Model.policy(self, day: Int) -> Thresholds? {
-  var found: Thresholds? = none
+// The entry and the thresholds that are in force.
+fn Model.policy(self, day: Int) -> (Int, Thresholds)? {
+  var found: (Int, Thresholds)? = none
   for noted in @until(day) {
-    if noted.event is :policy(policy) { found = policy }
+    if noted.event is :policy(policy) { found = (noted.id, policy) }
   }
 
   found
@@ -115,37 +117,144 @@ fn Model.status(self, id: Int, cited: Cited, day: Int) -> Status {
   status
 }
 
-data Figures { violations: Int = 0, hours: Int = 0, hazards: Int = 0 }
+// ## What the server should show
 
-fn Model.figures(self, company: Int, today: Int, window_days: Int) -> Figures {
-  var figures = Figures {}
-  known = @until(today)
-  for noted in known {
-    if noted.event is :visit(mine, hours)
-        and today - noted.day < window_days
-        and @controls(company, mine, noted.day) {
-      figures.hours += hours
-    }
+// These are the parts of its replies that are compared. A record is known by its entry's id.
+data Record is Json { id: Int }
+data Window is Json { first_day: Text, last_day: Text }
+data Controllers is Json { operator_id: Int, parent_ids: Set<Int> }
+data Standing is Json { company_id: Int, violations: Int, under_appeal: Int, hours: Hours }
+data Watchlist is Json { policy: Record, window: Window, companies: List<Standing> }
+data Cases is Json { items: List<Case> }
 
+data Case is Json {
+  id: Int,
+  appeal_by: Text,
+  charged_to: Controllers?,
+  status: Status,
+  appeal: List<Record>,
+  fix: Record?,
+  hazard_held_by: Controllers?,
+}
+
+data Evidence is Json {
+  policy: Record,
+  window: Window,
+  standing: Standing,
+  is_repeat_offender: Bool,
+  citations: List<Case>,
+  visits: List<Record>,
+  operator_records: List<Record>,
+  parent_records: List<Record>,
+}
+
+// A window may start before the 1st.
+fn march(day: Int) -> Text {
+  date = Date.of(2027, 3, 1)?.plus_days(day - 1) else panic("that's a date")
+  date.text()
+}
+
+fn records(ids: [Int]) -> List<Record> { Set.of(ids).keys().sorted().map(id => Record { id }) }
+
+fn Model.ids_until(self, day: Int, is_wanted: fn(Event) -> Bool) -> List<Int> {
+  @until(day).filter(noted => is_wanted(noted.event)).map(noted => noted.id)
+}
+
+fn Model.controllers(self, mine: Int, day: Int) -> Controllers? {
+  operator_id = try @operator(mine, day)
+  Controllers {
+    operator_id,
+    parent_ids: Set.of(@companies.filter(owner => @owns(owner, operator_id, day))),
+  }
+}
+
+// The citations that had been issued by that day, in order of entry.
+fn Model.cases(self, day: Int, is_wanted: fn(Cited) -> Bool) -> List<Case> {
+  var cases = List<Case>()
+  for noted in @history {
     :citation(cited) = noted.event else continue
-    (mine, occurred) = (cited.mine, cited.occurred)
-    if today - occurred < window_days
-        and @controls(company, mine, occurred)
-        and @status(noted.id, cited, today) == :final {
-      figures.violations += 1
+    if noted.day > day or not is_wanted(cited) { continue }
+
+    fixes = records(@ids_until(day, event => event == :fix(noted.id)))
+    cases.push(Case {
+      id: noted.id,
+      appeal_by: march(cited.appeal_by),
+      charged_to: @controllers(cited.mine, cited.occurred),
+      status: @status(noted.id, cited, day),
+      appeal: records(@ids_until(day, event => event is :step(id, _) and id == noted.id)),
+      fix: fixes.first(),
+      hazard_held_by: if fixes.is_empty() { @controllers(cited.mine, day) } else { none },
+    })
+  }
+
+  cases
+}
+
+// This is none if no thresholds are in force.
+fn Model.evidence(self, company: Int, on: Int) -> Evidence? {
+  (policy_id, policy) = try @policy(on)
+  first_day = on - policy.window_days + 1
+
+  var visits = List<Int>(), hours = 0, operators = List<Int>(), parents = List<Int>()
+  for noted in @until(on) {
+    (mine, day) = match noted.event {
+      :visit(at, _) => (at, noted.day)
+      :citation(cited) => (cited.mine, cited.occurred)
+      else => continue
     }
 
-    if @controls(company, mine, today) and not known.any(other => other.event == :fix(noted.id)) {
-      figures.hazards += 1
+    if day < first_day or not @controls(company, mine, day) { continue }
+    if noted.event is :visit(_, spent) {
+      visits.push(noted.id)
+      hours += spent
+    }
+
+    operators.extend(
+      @ids_until(day, event => event is :operator(at, _) and at == mine).last_items(1)
+    )
+    for above in @companies.filter(other => @controls(other, mine, day)) {
+      parents.extend(
+        @ids_until(day, event => event is :parents(child, _) and child == above).last_items(1)
+      )
     }
   }
 
-  figures
+  citations = @cases(
+    on,
+    cited => cited.occurred >= first_day and @controls(company, cited.mine, cited.occurred),
+  )
+  violations = citations.count(case => case.status == :final)
+  under_appeal = citations.count(case => case.status == :under_appeal)
+  Evidence {
+    policy: Record { id: policy_id },
+    window: Window { first_day: march(first_day), last_day: march(on) },
+    standing: Standing {
+      company_id: company,
+      violations,
+      under_appeal,
+      hours: Hours.units(hours * 100),
+    },
+    is_repeat_offender: violations >= policy.min_violations
+      and violations * 100 >= policy.min_per_100_hours * hours,
+    citations,
+    visits: records(visits),
+    operator_records: records(operators),
+    parent_records: records(parents),
+  }
+}
+
+fn Model.watchlist(self, on: Int) -> Watchlist? {
+  evidence = @companies.filter_map(company => @evidence(company, on))
+  first = try evidence.first()
+  listed = evidence.filter(shown => shown.is_repeat_offender).map(shown => shown.standing)
+  Watchlist {
+    policy: first.policy,
+    window: first.window,
+    companies: listed.sorted_by(standing => -standing.violations),
+  }
 }
 
 // ## Driving the server
-
-fn february(day: Int) -> Text { "2027-02-{day.zero_pad(2)}" }
 
 fn pick(edit rng: Rng, ids: [Int]) -> Int { ids[rng.below(ids.size)] }
 
@@ -165,12 +274,12 @@ fn Model.note(edit self, reply: Reply, day: Int, event: Event) {
 fn Model.follow_up(edit self, staff: Office, edit rng: Rng, cited: Int, issued: Int) {
   var day = issued
   for step in 0..rng.below(5) {
-    day = min(day + rng.below(3), last_day)
+    day = min(day + rng.below(3), @today)
     action = Action.all[if step % 2 == 0 { 0 } else { 1 + rng.below(2) }]
-    @note(staff.appeal(cited, action, february(day)), day, :step(cited, action))
+    @note(staff.appeal(cited, action, march(day)), day, :step(cited, action))
   }
 
-  if rng.below(3) == 0 { @note(staff.fix(cited, february(day)), day, :fix(cited)) }
+  if rng.below(3) == 0 { @note(staff.fix(cited, march(day)), day, :fix(cited)) }
 }
 
 // Tries any step or a fix on an earlier citation, which the server may have to refuse.
@@ -178,9 +287,9 @@ fn Model.come_back(edit self, staff: Office, edit rng: Rng, day: Int) {
   citations = @history.filter(noted => noted.event is :citation(_))
   cited = (rng.choice(citations) else return).id
   if Action.all.get(rng.below(4)) is some(action) {
-    @note(staff.appeal(cited, action, february(day)), day, :step(cited, action))
+    @note(staff.appeal(cited, action, march(day)), day, :step(cited, action))
   } else {
-    @note(staff.fix(cited, february(day)), day, :fix(cited))
+    @note(staff.fix(cited, march(day)), day, :fix(cited))
   }
 }
 
@@ -194,20 +303,20 @@ fn Model.set_policy(edit self, staff: Office, edit rng: Rng, day: Int) {
     appeal_days: rng.below(3),
   }
 
-  body = json.encode(NewPolicy { since: february(day), policy: Flat(policy) })
+  body = json.encode(NewPolicy { since: march(day), policy: Flat(policy) })
   @note(staff.supervisor.post("/policies", body), day, :policy(policy))
 }
 
 fn Model.inspect(edit self, staff: Office, edit rng: Rng, mine: Int, day: Int) {
   hours = 1 + rng.below(12)
-  visit = staff.visit(mine, february(day), thresholds.Hours.units(hours * 100))
+  visit = staff.visit(mine, march(day), Hours.units(hours * 100))
   @note(visit, day, :visit(mine, hours))
   if visit.status() != 201 { return }
 
   for at in 0..rng.below(3) {
     occurred = max(day - rng.below(2), 1)
-    cited = staff.cite(added(visit), "V{added(visit)}-{at}", february(occurred))
-    policy = @policy(day) else {
+    cited = staff.cite(added(visit), "V{added(visit)}-{at}", march(occurred))
+    (_, policy) = @policy(day) else {
       expect cited.status() == 409
       return
     }
@@ -235,24 +344,25 @@ fn Model.withdraw_one(edit self, staff: Office, edit rng: Rng) {
 
 fn Model.step(edit self, staff: Office, edit rng: Rng) {
   (company, mine) = (pick(edit rng, @companies), pick(edit rng, @mines))
-  day = 1 + rng.below(last_day)
+  day = 1 + rng.below(@today)
+  since = 1 + rng.below(@today + 2)  // Control and thresholds may start in the future.
   match rng.below(15) {
-    0..=1 => @note(staff.sell(mine, company, february(day)), day, :operator(mine, company))
+    0..=1 => @note(staff.sell(mine, company, march(since)), since, :operator(mine, company))
     2..=4 => {
       var parents = List<Int>()
       for _ in 0..rng.below(3) { parents.push(pick(edit rng, @companies)) }
-      @note(staff.set_parents(company, parents, february(day)), day, :parents(company, parents))
+      @note(staff.set_parents(company, parents, march(since)), since, :parents(company, parents))
     }
     5..=8 => @inspect(staff, edit rng, mine, day)
-    9 => @set_policy(staff, edit rng, day)
+    9 => @set_policy(staff, edit rng, since)
     10..=11 => @come_back(staff, edit rng, day)
     else => @withdraw_one(staff, edit rng)
   }
 }
 
 // A decision needs thresholds, and all of them may have been withdrawn.
-fn Model.decide(edit self, staff: Office, edit rng: Rng, today: Int) -> Int {
-  if @policy(today) is none {
+fn Model.decide(edit self, staff: Office, edit rng: Rng) -> Int {
+  if @policy(@today) is none {
     expect refusal(staff.decide()) == "409 no_policy"
     @set_policy(staff, edit rng, 1)
   }
@@ -260,31 +370,45 @@ fn Model.decide(edit self, staff: Office, edit rng: Rng, today: Int) -> Int {
   added(staff.decide())
 }
 
-fn Model.expect_agreement(self, staff: Office, as_of: Int, day: Int) {
-  query = "?as_of={as_of}&on={february(day)}"
-  policy = @policy(day) else {
-    expect refusal(staff.get("/repeat-offenders{query}")) == "409 no_policy"
-    return
-  }
+// This is none if the server refuses with that code.
+fn shown<T: Json + Owned>(staff: Office, path: Str, unless: Str) -> T? {
+  reply = staff.get(path)
+  if reply.status() == 200 { return json.decode<T>(reply.body) }
+  expect refusal(reply) == "409 {unless}"
+  none
+}
 
-  var offenders = List<Int>()
+fn shown_cases(staff: Office, path: Str) -> List<Case> {
+  json.decode<Cases>(staff.get(path).body).items
+}
+
+fn unfixed(cases: [Case]) -> List<Case> { cases.filter(case => case.fix is none) }
+
+fn Model.expect_agreement(self, staff: Office, query: Str, day: Int) {
+  expect shown<Watchlist>(staff, "/repeat-offenders{query}", unless: "no_policy") == @watchlist(day)
   for company in @companies {
-    figures = @figures(company, day, policy.window_days)
-    evidence = staff.get("/companies/{company}/evidence{query}")
-    expect evidence.int_at("standing.violations") == figures.violations
-    expect evidence.json_at("standing.hours") == "{figures.hours}.00"
-    expect evidence.body.count(`"status":"final"`) == figures.violations
-    expect staff.get("/companies/{company}/hazards{query}").int_at("items.size") == figures.hazards
-
-    if figures.violations >= policy.min_violations
-        and figures.violations * 100 >= policy.min_per_100_hours * figures.hours {
-      offenders.push(company)
-    }
+    expect shown<Evidence>(staff, "/companies/{company}/evidence{query}", unless: "no_policy")
+      == @evidence(company, day)
+    expect shown_cases(staff, "/companies/{company}/hazards{query}")
+      == unfixed(@cases(day, cited => @controls(company, cited.mine, day)))
   }
 
-  watchlist = json.parse(staff.get("/repeat-offenders{query}").body)
-  expect watchlist.at("companies").items().map(item => item.at("company_id").int()).sorted()
-    == offenders
+  for mine in @mines {
+    cases = @cases(day, cited => cited.mine == mine)
+    expect shown_cases(staff, "/mines/{mine}/citations{query}") == cases
+    expect shown_cases(staff, "/mines/{mine}/hazards{query}") == unfixed(cases)
+    expect shown<Controllers>(staff, "/mines/{mine}/control{query}", unless: "no_operator")
+      == @controllers(mine, day)
+  }
+}
+
+// Call this on the model as it was when the decision was made.
+fn Model.expect_decision(self, staff: Office, id: Int) {
+  expect json.decode<Watchlist>(staff.get("/decisions/{id}").body) == @watchlist(@today)
+  for company in @companies {
+    expect json.decode<Evidence>(staff.get("/decisions/{id}/evidence/{company}").body)
+      == @evidence(company, @today)
+  }
 }
 
 test "the server agrees with a plain model, now and as of earlier entries" (seed: sim.Seed) {
@@ -301,19 +425,25 @@ test "the server agrees with a plain model, now and as of earlier entries" (seed
     model.set_policy(staff, edit rng, 1)
     for mine in copy model.mines {
       (company, day) = (pick(edit rng, model.companies), 1 + rng.below(3))
-      model.note(staff.sell(mine, company, february(day)), day, :operator(mine, company))
+      model.note(staff.sell(mine, company, march(day)), day, :operator(mine, company))
     }
 
     var snapshots = List<(Int, Model)>()
-    for _ in 0..2 {
+    for today in [6, 9] {
+      move_clock(24h * (today - model.today))
+      model.today = today
       for _ in 0..22 { model.step(staff, edit rng) }
-      decision = model.decide(staff, edit rng, last_day)
+      decision = model.decide(staff, edit rng)
       snapshots.push((decision, copy model))
     }
 
-    for (as_of, snapshot) in snapshots {
-      for day in [3 + rng.below(4), 7 + rng.below(3)] {
-        snapshot.expect_agreement(staff, as_of, day)
+    for _ in 0..4 { model.withdraw_one(staff, edit rng) }
+    model.expect_agreement(staff, "", model.today)
+
+    for (decision, snapshot) in snapshots {
+      snapshot.expect_decision(staff, decision)
+      for day in [snapshot.today - rng.below(3), snapshot.today - 3 - rng.below(3)] {
+        snapshot.expect_agreement(staff, "?as_of={decision}&on={march(day)}", day)
       }
     }
   })
