@@ -46,3 +46,19 @@ test "only a fix closes a hazard, and only once" {
     expect staff.get("/citations/{cited}").text_at("fix.day") == "2026-05-04"
   })
 }
+
+test "a buyer that pages through its hazards sees each unfixed one once" {
+  with_office(staff => {
+    _ = added(staff.set_policy())
+    (mine, buyer) = (staff.mine("PIT", staff.company("SELLER")), staff.company("BUYER"))
+    cited = List.filled_by(4, _ => staff.violation(mine, "2026-05-01"))
+    _ = added(staff.fix(cited[1], "2026-05-02"))
+    _ = added(staff.sell(mine, buyer, "2026-06-01"))
+
+    first = staff.get("/companies/{buyer}/hazards?limit=2")
+    rest = staff.get("/companies/{buyer}/hazards?after={first.text_at("next")}")
+    expect first.int_at("items.size") == 2 and rest.int_at("items.size") == 1
+    expect [first.int_at("items.0.id"), first.int_at("items.1.id"), rest.int_at("items.0.id")]
+      == [cited[0], cited[2], cited[3]]
+  })
+}

@@ -1,6 +1,6 @@
 import keys
 import tasks
-import server/scenarios
+import server/scenarios { day, move_clock }
 import ./office { added, hire, listing, refusal, with_office, with_server }
 
 with scenarios, Keys, keys.KeyChecks = office.fake_keys()
@@ -14,6 +14,18 @@ test "a read as of an entry leaves out all later ones" {
     expect refusal(staff.get("/companies?as_of={second + 1}")) == "400 unknown_entry"
     expect refusal(staff.get("/companies?on=2027-03-02")) == "400 future_date"
     expect staff.get("/companies?on=0000-01-01").status() == 400
+  })
+}
+
+test "a read as of an entry is for that entry's day, unless it names another" {
+  with_office(staff => {
+    _ = added(staff.set_policy())
+    cited = staff.violation(staff.mine("PIT", staff.company("ACME")), "2027-03-01")
+    move_clock(day * 31)
+
+    path = "/citations/{cited}?as_of={cited}"
+    expect staff.get(path).text_at("status") == "open_to_appeal"
+    expect staff.get("{path}&on=2027-04-01").text_at("status") == "final"
   })
 }
 
