@@ -1,4 +1,5 @@
 import keys
+import tasks
 import server/scenarios
 import ./office { added, refusal, with_office }
 
@@ -60,5 +61,17 @@ test "a buyer that pages through its hazards sees each unfixed one once" {
     expect first.int_at("items.size") == 2 and rest.int_at("items.size") == 1
     expect [first.int_at("items.0.id"), first.int_at("items.1.id"), rest.int_at("items.0.id")]
       == [cited[0], cited[2], cited[3]]
+  })
+}
+
+test "when two inspectors fix a hazard at once, only one fix stands" {
+  with_office(staff => {
+    _ = added(staff.set_policy())
+    cited = staff.violation(staff.mine("PIT", staff.company("ACME")), "2026-05-01")
+    days = ["2026-05-02", "2026-05-03"]
+    statuses = tasks.map_index(2, i => staff.fix(cited, days[i]).status())
+    expect statuses.sorted() == [201, 409]
+    expect staff.get("/citations/{cited}").text_at("fix.day")
+      == if statuses[0] == 201 { days[0] } else { days[1] }
   })
 }

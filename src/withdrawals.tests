@@ -89,3 +89,22 @@ test "an appeal is withdrawn from its last step back, and a withdrawn fix reopen
     _ = added(staff.fix(cited, "2026-06-06"))
   })
 }
+
+// A withdrawal reads the ledger before it takes the lock, so its checks mustn't go by that read.
+test "a ruling and two withdrawals of its appeal race, and only one gets in" {
+  with_office(staff => {
+    _ = added(staff.set_policy())
+    cited = staff.violation(staff.mine("PIT", staff.company("ACME")), "2026-06-01")
+    filing = added(staff.appeal(cited, :filed, "2026-06-02"))
+    ruling_at = each(0..3)
+    statuses = simulate(only: [], () => tasks.map_index(3, i => if i == ruling_at {
+      staff.appeal(cited, :cancelled, "2026-06-03").status()
+    } else {
+      withdraw(staff.officer, filing).status()
+    }))
+
+    expect statuses.sorted() == [201, 409, 409]
+    expect staff.get("/citations/{cited}").int_at("appeal.size")
+      == if statuses[ruling_at] == 201 { 2 } else { 0 }
+  })
+}
