@@ -62,6 +62,7 @@ pub proof fn earlier_days_are_kept<T: Dated + Copy + Equal>(
   claim in_force(after, day)?.entry_id() == in_force(before, day)?.entry_id()
 }
 
+// The record in force stays the same until another starts.
 pub proof fn only_a_start_changes_it<T: Dated + Copy + Equal>(
   records: [T],
   first: Date,

@@ -25,6 +25,7 @@ proof fn no_loop_between_starts(control: Control, company_id: Int, starts: [Date
       }
     }
 
+    // That day had no loop, and its chain has all of this day's.
     prove not control.owns_itself_on(company_id, latest)
     chain_is_within(control, day, chain, control.chain_on(company_id, latest))
   } else {
