@@ -78,16 +78,25 @@ These take `?on=2026-05-31` for how things stood on an earlier day, and `?as_of=
 ## What's proved, and what's tested
 
 Proved, of the calculations in src/rules, for whatever records they're given:
-- A mine's operator on a day, and a company's parents, come from the latest record to have started by then. Adding a sale doesn't change which record holds on any earlier day.
-- The companies over a mine are its operator and every parent above it that day, and no others.
-- A citation is final just when its last appeal step upheld it, or it has had none and the time to appeal is over. Once it's appealed, only a ruling against the company makes it final.
-- A company's violations are exactly the final citations in the window from mines that it was over at the time, each counted once. Its hours are those of the visits chosen in the same way.
-- A company is listed exactly when it has at least `min_violations`, and at least `min_per_100_hours` for every 100 hours. Nothing is rounded.
+- **Control.** A mine's operator on a day, and a company's parents, come from the latest record to have started by then. The companies over a mine are its operator and every parent above it that day, each once, and no others. A company that would own itself on any day is found, and no other.
+- **Sales.** A citation is charged to the companies that were over its mine on the day of the violation. No sale that takes effect after that day, of the mine or of a company above it, changes who those are.
+- **Hazards.** An unfixed hazard is held by the companies over its mine on the day that's asked about, so it passes to a buyer. Only a fix leaves it with nobody.
+- **Appeals.** A citation is final just when its last appeal step upheld it, or it has had none and the time to appeal is over. Once it's appealed, only a ruling against the company makes it final. A step is accepted just when filings and rulings still alternate in order of date, and it then decides the citation's status.
+- **Figures.** A company's violations are exactly the final citations in the window from mines that it was over at the time, each counted once. Its citations under appeal, and the visits that give its hours, are chosen in the same way.
+- **The list.** A company is listed exactly when it has at least `min_violations`, and at least `min_per_100_hours` for every 100 hours. Nothing is rounded. Each is listed once, with the most violations first, and ties go by id.
+- **Evidence.** The visits and citations that are picked for a company's evidence are just those charged to it, and add up to its figures. The records of control that are picked are just those that say who was over each of those mines on the day.
 
-It's also proved that a table of records is only opened for writing to a caller who has the role that src/ledger.stet gives that kind of record.
+It's also proved that the tables of visits and citations are only opened for writing to an inspector, those of control to a registrar, and that of appeals to an appeals officer. Each other table of records needs the role that src/ledger.stet gives it.
 
-Only tested, by examples and against a plain model over random histories: that the SQL hands those calculations the right records, that hazards pass to a new operator, that loops of owners are refused, and that `as_of` and a decision's evidence never change. Examples also test which role is given each kind of record, writes that race, lost replies and crashes.
+The proofs say nothing of a call that panics or never ends, and they stop at the SQL. So these are only tested, by examples and against a plain model, which compares the records in each reply over random histories of sales, policies, appeals and withdrawals:
+- The routes hand those calculations the right records and days, and act on their answers. That includes finding a citation's fix, and leaving fixed hazards out of the lists.
+- A withdrawal takes effect, unless it would leave a visit or a violation with no operator, a loop of owners or a gap in an appeal.
+- `as_of` and a decision's evidence never change, whatever is entered or withdrawn afterward. One decision's evidence is also compared with what the first release gave, in src/golden.
 
-Checked at run time: the database refuses to update or delete a record, and a decision's rebuilt figures are compared with the stored ones on every call.
+Examples alone test the roles for the other kinds of record, pages, writes that race, lost replies and crashes.
+
+Checked at run time:
+- The database refuses to update or delete a record. It doesn't stop another program from adding a row under an earlier entry's number.
+- A decision stores every company's figures. Each time that a company's evidence is rebuilt, its figures and whether it's listed are compared with those, and a mismatch gets a 500. That doesn't notice a change to the records shown that leaves the figures alone. A decision that the first release made has figures only for the companies that it listed, so any other is only checked to be still off its list.
 
 test/national_scale.py runs the built program on 15,000 mines, with 200,000 visits and as many citations in the window. The list takes about 2 seconds, and other writes wait that long while a decision is made.
