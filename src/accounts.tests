@@ -1,5 +1,6 @@
 import keys
-import server/scenarios { anonymous }
+import tasks
+import server/scenarios { anonymous, wait }
 import ./office { admin, hire, with_server }
 
 with scenarios, Keys, keys.KeyChecks = office.fake_keys()
@@ -24,6 +25,22 @@ test "a token works until it's replaced or revoked" {
     expect admin().delete("/accounts/3/token").status() == 204
     expect bo.get("/accounts").status() == 401
     expect admin().post("/accounts/99/token", "").status() == 404
+  })
+}
+
+test "an admin whose token is revoked can't finish a request for a new one" {
+  with_server(() => {
+    ann = hire("ann", :admin)
+    (renewal, revocation) = tasks.all(
+      () => ann.with_slow_body(2s).post("/accounts/2/token", `{}`),
+      () => {
+        wait(1s)
+        admin().delete("/accounts/2/token")
+      },
+    )
+
+    expect revocation.status() == 204
+    expect renewal.status() == 401
   })
 }
 
