@@ -8,3 +8,6 @@ limits src/main.stet
   // Plain SQL could reach any row, so these files say which rows a statement can reach.
   only src/access, src/ledger, src/records may use server/tables
   nobody may use db.unchecked
+
+  // These let a caller in by a token that may have ended since. Take one of src/access's callers.
+  nobody may use http.SignedIn.admit, http.Staff.admit

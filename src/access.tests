@@ -1,42 +1,55 @@
+import tasks
 import server/access_test { Customer }
 import server/db
 import server/request_search
-import server/scenarios { anonymous }
+import server/scenarios { TestClient, anonymous, wait }
 import server/test_db
 import ./office { Office, added, admin, listing, with_office, with_server, withdraw }
 
 with scenarios, Keys, keys.KeyChecks = office.fake_keys()
 
+// `writes` has the author, the path and the body of a request for each kind of record.
+data Requests { writes: List<(TestClient, Text, Text)>, reads: List<Text> }
+
+// Enters the records that they need.
+fn valid_requests(staff: Office) -> Requests {
+  _ = added(staff.set_policy())
+  acme = staff.company("ACME")
+  mine = staff.mine("PIT", acme)
+  visit = added(staff.visit(mine, "2026-06-01"))
+  cited = added(staff.cite(visit, "C1"))
+  policy = `{"since":"2026-01-01","window_days":9,"min_violations":1,"min_per_100_hours":1,"appeal_days":9}`
+
+  writes: List<(TestClient, Text, Text)> = [
+    (staff.registrar, "/companies", listing("NEW")),
+    (staff.registrar, "/mines", listing("NEW")),
+    (
+      staff.registrar,
+      "/mines/{mine}/operators",
+      json.object().put("operator_id", acme).put("since", "2026-01-01").finish(),
+    ),
+    (staff.registrar, "/companies/{acme}/parents", `{"parent_ids":[],"since":"2026-01-01"}`),
+    (staff.inspector, "/mines/{mine}/visits", `{"day":"2026-06-01","hours":1}`),
+    (staff.inspector, "/visits/{visit}/citations", `{"number":"C2","description":"Dust"}`),
+    (staff.inspector, "/citations/{cited}/fix", `{"day":"2026-06-01"}`),
+    (
+      staff.officer,
+      "/citations/{cited}/appeal",
+      `{"action":"filed","day":"2026-06-01","reason":"No"}`,
+    ),
+    (staff.supervisor, "/policies", policy),
+    (staff.supervisor, "/decisions", `{"reason":"Review"}`),
+  ]
+
+  Requests {
+    writes,
+    reads: ["/entries", "/repeat-offenders", "/citations/{cited}", "/companies/{acme}/evidence"],
+  }
+}
+
 test "each kind of record can be entered and withdrawn by just one role" {
   with_office(staff => {
-    _ = added(staff.set_policy())
-    acme = staff.company("ACME")
-    mine = staff.mine("PIT", acme)
-    visit = added(staff.visit(mine, "2026-06-01"))
-    cited = added(staff.cite(visit, "C1"))
-    policy = `{"since":"2026-01-01","window_days":9,"min_violations":1,"min_per_100_hours":1,"appeal_days":9}`
-
-    writes: List<(scenarios.TestClient, Text, Text)> = [
-      (staff.registrar, "/companies", listing("NEW")),
-      (staff.registrar, "/mines", listing("NEW")),
-      (
-        staff.registrar,
-        "/mines/{mine}/operators",
-        json.object().put("operator_id", acme).put("since", "2026-01-01").finish(),
-      ),
-      (staff.registrar, "/companies/{acme}/parents", `{"parent_ids":[],"since":"2026-01-01"}`),
-      (staff.inspector, "/mines/{mine}/visits", `{"day":"2026-06-01","hours":1}`),
-      (staff.inspector, "/visits/{visit}/citations", `{"number":"C2","description":"Dust"}`),
-      (staff.inspector, "/citations/{cited}/fix", `{"day":"2026-06-01"}`),
-      (
-        staff.officer,
-        "/citations/{cited}/appeal",
-        `{"action":"filed","day":"2026-06-01","reason":"No"}`,
-      ),
-      (staff.supervisor, "/policies", policy),
-      (staff.supervisor, "/decisions", `{"reason":"Review"}`),
-    ]
-
+    Requests { writes, reads } = valid_requests(staff)
     everyone = [staff.registrar, staff.inspector, staff.officer, staff.supervisor, admin()]
     for (author, path, body) in writes {
       others = everyone.filter(client => client.name != author.name)
@@ -46,15 +59,60 @@ test "each kind of record can be entered and withdrawn by just one role" {
       for other in others { expect withdraw(other, id).status() == 403 }
     }
 
-    for path in [
-      "/entries",
-      "/repeat-offenders",
-      "/citations/{cited}",
-      "/companies/{acme}/evidence",
-    ] {
+    for path in reads {
       expect anonymous().get(path).status() == 401
       for client in everyone { expect client.get(path).status() == 200 }
     }
+  })
+}
+
+test "no request gets through once its token has ended, even if it was begun earlier" {
+  with_office(staff => {
+    Requests { writes, reads } = valid_requests(staff)
+    ann = office.hire("ann", :admin)
+    var calls = writes.map(((author, path, body)) => author.new_request("POST", path, body))
+    calls.extend(reads.map(path => staff.inspector.new_request("GET", path, `{}`)))
+    calls.extend([
+      staff.supervisor.new_request("POST", "/entries/1/withdrawal", `{"reason":"Spite"}`),
+      ann.new_request("GET", "/accounts", `{}`),
+      ann.new_request("POST", "/accounts", `{"name":"Friend","role":"admin"}`),
+      ann.new_request("POST", "/accounts/2/token", `{}`),
+      ann.new_request("DELETE", "/accounts/2/token", `{}`),
+    ])
+
+    (ending, ended) = each(("DELETE", 204), ("POST", 201))
+    for call in calls {
+      token_path = "/accounts/{office.account_of(call.client)}/token"
+      client = office.with_token(call.client, admin().post(token_path, "").text_at("token"))
+      (reply, _) = tasks.all(
+        () => client.with_slow_body(2s).call(call.method, call.path, call.body),
+        () => {
+          wait(1s)
+          expect admin().call(ending, token_path, "").status() == ended
+        },
+      )
+
+      expect reply.status() == 401
+    }
+  })
+}
+
+test "nothing is entered under a token after its revocation has been answered" {
+  with_server(() => {
+    reg = office.hire("reg", :registrar)
+    (statuses, entered) = simulate(
+      only: [],
+      () => tasks.all(
+        () => tasks.map_index(3, i => reg.post("/companies", listing("C{i}")).status()),
+        () => {
+          expect admin().delete("/accounts/2/token").status() == 204
+          admin().get("/entries").int_at("items.size")
+        },
+      ),
+    )
+
+    expect statuses.count(status => status == 201) == entered
+    expect statuses.count(status => status == 401) == 3 - entered
   })
 }
 

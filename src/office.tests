@@ -22,7 +22,7 @@ pub fn with_server(settings: [Str] = [], scene: fn()) {
   test_db.run(main.main, database.Migrations.steps, settings: settings, scene)
 }
 
-fn with_token(name: Str, token: Str) -> TestClient {
+pub fn with_token(name: Str, token: Str) -> TestClient {
   as_user(name).with_header("authorization", "Bearer {token}")
 }
 
@@ -33,6 +33,15 @@ pub fn hire(name: Str, role: Role) -> TestClient {
     .post("/accounts", json.object().put("name", name).put("role", role).finish())
     .int_at("id")
   with_token(name, admin().post("/accounts/{id}/token", "").text_at("token"))
+}
+
+pub fn account_of(name: Str) -> Int {
+  accounts = admin().get("/accounts")
+  for at in 0..accounts.int_at("items.size") {
+    if accounts.text_at("items.{at}.name") == name { return accounts.int_at("items.{at}.id") }
+  }
+
+  panic("someone of that name was hired")
 }
 
 // One person in each role that writes records.
