@@ -32,3 +32,4 @@
 - `as_of` without `on` shows the day on which that entry was made.
 - A decision is always for today. Its evidence ignores `on`.
 - An account has one role. An admin can read the records, but can't enter any.
+- A token stops working as soon as it's revoked or replaced, even for a request that's still being sent. A revocation waits for the changes that are already under way with that token.

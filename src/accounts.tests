@@ -44,6 +44,17 @@ test "an admin whose token is revoked can't finish a request for a new one" {
   })
 }
 
+test "when two admins revoke each other's tokens at once, just one succeeds" {
+  with_server(() => {
+    admins = [hire("ann", :admin), hire("bo", :admin)]
+    statuses = simulate(
+      only: [],
+      () => tasks.map_index(2, i => admins[i].delete("/accounts/{3 - i}/token").status()),
+    )
+    expect statuses.sorted() == [204, 401]
+  })
+}
+
 test "only an admin hands out tokens" {
   with_server(() => {
     expect hire("sam", :supervisor).post("/accounts/1/token", "").status() == 403

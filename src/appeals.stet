@@ -2,18 +2,17 @@
 import error
 import json { Json }
 import server/db { Tx }
-import server/http { Created, SignedIn }
+import server/http { Created }
 import server/row
 import server/verbs { Verbs }
+import ./access { Router, Writer }
 import ./citations
 import ./fields { Added, Day, Prose }
 import ./ledger { Viewpoint }
 import ./records
 import ./rules/finality { Action, AppealStep }
 
-pub fn add_routes(edit router: http.Router<Text>) {
-  router.change("POST /citations/:id/appeal", add_step)
-}
+pub fn add_routes(edit router: Router) { router.change("POST /citations/:id/appeal", add_step) }
 
 // The steps that each of these citations has had by the viewpoint's day, in order.
 pub fn steps_of(edit tx: Tx, view: Viewpoint, citation_ids: [Int]) -> Map<Int, List<AppealStep>> {
@@ -32,7 +31,7 @@ fn last_step(edit tx: Tx, view: Viewpoint, citation_id: Int) -> AppealStep? {
 
 data NewStep is Json { action: Action, day: Day, reason: Prose }
 
-fn add_step(caller: SignedIn<Text>, edit tx: Tx, id: Int, new: NewStep) -> Created<Added> {
+fn add_step(caller: Writer, edit tx: Tx, id: Int, new: NewStep) -> Created<Added> {
   draft = ledger.begin(edit tx, caller, :appeal_step)
   citation = citations.citation(edit tx, draft.view, id)
   draft.refuse_future(new.day)

@@ -5,8 +5,9 @@ import json { Json }
 import sql
 import time { Date }
 import server/db { Page, Tx }
-import server/http { Created, SignedIn }
+import server/http { Created }
 import server/verbs { Verbs }
+import ./access { Router, Writer }
 import ./appeals
 import ./fields { Added, Day, Number, Paging, Prose }
 import ./hazards
@@ -18,7 +19,7 @@ import ./register
 import ./rules/liability { Case, Citation }
 import ./rules/tally { Visit }
 
-pub fn add_routes(edit router: http.Router<Text>) {
+pub fn add_routes(edit router: Router) {
   router.change("POST /visits/:id/citations", add_citation)
   router.query("GET /citations/:id", show_citation)
   router.query("GET /mines/:id/citations", list_citations)
@@ -36,7 +37,7 @@ pub fn issued(view: Viewpoint) -> sql.Rows<records.Citations> {
 // `occurred_on` is for a violation from before the visit, which may have been another operator's.
 data NewCitation is Json { number: Number, description: Prose, occurred_on: Day? = none }
 
-fn add_citation(caller: SignedIn<Text>, edit tx: Tx, id: Int, new: NewCitation) -> Created<Added> {
+fn add_citation(caller: Writer, edit tx: Tx, id: Int, new: NewCitation) -> Created<Added> {
   draft = ledger.begin(edit tx, caller, :citation)
   visit = tx.find<Visit>(records.visits(draft.view), id)
     else fail error.not_found("there's no visit {id}")

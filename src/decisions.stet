@@ -5,8 +5,9 @@ import json { Json }
 import sql { Row }
 import time { Date }
 import server/db { Page, Tx }
-import server/http { Created, SignedIn }
+import server/http { Created }
 import server/verbs { Verbs }
+import ./access { Router, Writer }
 import ./fields { Added, Paging, Prose }
 import ./ledger { Viewpoint }
 import ./policies
@@ -15,7 +16,7 @@ import ./rules/tally { Standing }
 import ./rules/thresholds { Policy, Window }
 import ./standings { Evidence }
 
-pub fn add_routes(edit router: http.Router<Text>) {
+pub fn add_routes(edit router: Router) {
   router.change("POST /decisions", add_decision)
   router.query("GET /decisions", list_decisions)
   router.query("GET /decisions/:id", show_decision)
@@ -27,7 +28,7 @@ data Figures is Row { decision_id: Int, standing: Standing }
 
 data NewDecision is Json { reason: Prose }
 
-fn add_decision(caller: SignedIn<Text>, edit tx: Tx, new: NewDecision) -> Created<Added> {
+fn add_decision(caller: Writer, edit tx: Tx, new: NewDecision) -> Created<Added> {
   draft = ledger.begin(edit tx, caller, :decision)
   policy = policies.policy_on(edit tx, draft.view, draft.view.on)
   tally = standings.tally_all(edit tx, draft.view, policy)

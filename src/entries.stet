@@ -1,12 +1,12 @@
 // The ledger itself, which says who entered what, and when.
 import error
 import server/db { Page, Tx }
-import server/http
 import server/verbs { Verbs }
+import ./access { Router }
 import ./fields { Paging }
 import ./ledger { Entry, Viewpoint }
 
-pub fn add_routes(edit router: http.Router<Text>) {
+pub fn add_routes(edit router: Router) {
   router.query("GET /entries", list_entries)
   router.query("GET /entries/:id", show_entry)
 }

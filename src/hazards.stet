@@ -3,8 +3,9 @@
 import error
 import json { Json }
 import server/db { Page, Tx }
-import server/http { Created, SignedIn }
+import server/http { Created }
 import server/verbs { Verbs }
+import ./access { Router, Writer }
 import ./citations
 import ./fields { Added, Day, Paging }
 import ./ledger { Viewpoint }
@@ -13,7 +14,7 @@ import ./records
 import ./register
 import ./rules/liability { Case, Fix }
 
-pub fn add_routes(edit router: http.Router<Text>) {
+pub fn add_routes(edit router: Router) {
   router.change("POST /citations/:id/fix", add_fix)
   router.query("GET /mines/:id/hazards", list_for_mine)
   router.query("GET /companies/:id/hazards", list_for_company)
@@ -29,7 +30,7 @@ pub fn fixes_of(edit tx: Tx, view: Viewpoint, citation_ids: [Int]) -> Map<Int, F
 
 data NewFix is Json { day: Day }
 
-fn add_fix(caller: SignedIn<Text>, edit tx: Tx, id: Int, new: NewFix) -> Created<Added> {
+fn add_fix(caller: Writer, edit tx: Tx, id: Int, new: NewFix) -> Created<Added> {
   draft = ledger.begin(edit tx, caller, :fix)
   citation = citations.citation(edit tx, draft.view, id)
   draft.refuse_future(new.day)

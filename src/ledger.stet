@@ -11,7 +11,7 @@ import server/http { SignedIn }
 import server/row
 import server/tables
 import server/verbs
-import ./access { Role }
+import ./access { Role, Sender, Writer }
 import ./fields { Day }
 
 // What an entry records, and who may make one.
@@ -57,9 +57,11 @@ data Request { asked: Asked }
 
 // Anyone who is signed in may read. By default they see today, and with `as_of` alone they see the
 // day on which that entry was made.
-pub Viewpoint is verbs.Caller<Text> {
-  checks = []
-  fn admit(take _by: SignedIn<Text>, given: Request, edit tx: Tx) -> Viewpoint {
+pub Viewpoint is verbs.Caller<Sender> {
+  checks = ["token"]
+  may_write = false
+  fn admit(take by: SignedIn<Sender>, given: Request, edit tx: Tx) -> Viewpoint {
+    access.confirm_token(edit tx, by)
     Asked { as_of, on } = given.asked
     today = day_of(Clock.now())
     if on is some(day) and day > today {
@@ -102,12 +104,7 @@ pub data Withdrawal { entry_id: Int, reason: Text }
 
 // Every change to the records starts here. The counter's row stays locked until the commit, so
 // changes take turns, what each has checked stays true, and entries are committed in order.
-pub fn begin(
-  edit tx: Tx,
-  caller: SignedIn<Text>,
-  kind: Kind,
-  withdrawal: Withdrawal? = none,
-) -> Draft {
+pub fn begin(edit tx: Tx, caller: Writer, kind: Kind, withdrawal: Withdrawal? = none) -> Draft {
   claim if succeeds { result.kind == kind and caller.role == Int(kind.author) }
 
   // SPEC.md gives these jobs to these roles, so the table of kinds can't hand them to others.
@@ -116,7 +113,6 @@ pub fn begin(
   claim if succeeds and kind is :appeal_step { caller.role == Int(Role.appeals_officer) }
 
   if caller.role != Int(kind.author) { fail error.forbidden("that needs the role {kind.author}") }
-  account_id = caller.id.to_int() else panic("an account's id is a number")
 
   id = row.required(
     tx.execute_one<Int>("update {Counter.rows()} set last_id = last_id + 1 returning last_id")
@@ -126,7 +122,7 @@ pub fn begin(
   (withdraws, reason) = (withdrawal?.entry_id, withdrawal?.reason)
   _ = tx.execute_one<Int>("""
     insert into {Entry.rows()} (id, kind, account_id, recorded_at, recorded_on, withdraws, reason)
-    values ({id}, {kind}, {account_id}, {now}, {today}, {withdraws}, {reason})
+    values ({id}, {kind}, {caller.account_id}, {now}, {today}, {withdraws}, {reason})
     on conflict (withdraws) where withdraws is not null do nothing returning id
     """)
     else fail error.conflict("that entry has already been withdrawn", code: "already_withdrawn")

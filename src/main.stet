@@ -9,7 +9,7 @@ import tzdata
 import server/config
 import server/db { Db }
 import server/http
-import ./access { Role }
+import ./access { Role, Router }
 import ./accounts
 import ./appeals
 import ./citations
@@ -24,7 +24,7 @@ import ./standings
 import ./visits
 import ./withdrawals
 
-fn add_routes(edit router: http.Router<Text>) {
+fn add_routes(edit router: Router) {
   accounts.add_routes(edit router)
   entries.add_routes(edit router)
   register.add_routes(edit router)

@@ -3,16 +3,17 @@ import error
 import json { Json }
 import time { Date }
 import server/db { Page, Tx }
-import server/http { Created, SignedIn }
+import server/http { Created }
 import server/row
 import server/verbs { Verbs }
+import ./access { Router, Writer }
 import ./fields { Added, Day, Paging }
 import ./ledger { Viewpoint }
 import ./records
 import ./register
 import ./rules/control { Control, Controllers, OperatorRecord, ParentRecord }
 
-pub fn add_routes(edit router: http.Router<Text>) {
+pub fn add_routes(edit router: Router) {
   router.change("POST /mines/:id/operators", add_operator)
   router.query("GET /mines/:id/operators", list_operators)
   router.query("GET /mines/:id/control", show_control)
@@ -64,7 +65,7 @@ pub fn mines_ever_under(edit tx: Tx, view: Viewpoint, company_id: Int) -> List<I
 data NewOperator is Json { operator_id: Int, since: Day }
 
 // `since` may be in the past, for a sale that's reported late, or in the future.
-fn add_operator(caller: SignedIn<Text>, edit tx: Tx, id: Int, new: NewOperator) -> Created<Added> {
+fn add_operator(caller: Writer, edit tx: Tx, id: Int, new: NewOperator) -> Created<Added> {
   draft = ledger.begin(edit tx, caller, :operator)
   mine = register.mine(edit tx, draft.view, id)
   operator = register.company(edit tx, draft.view, new.operator_id)
@@ -109,7 +110,7 @@ pub fn check_without_operator(edit tx: Tx, before: Viewpoint, after: Viewpoint, 
 type ParentIds = List<Int> where it.size <= 100
 data NewParents is Json { parent_ids: ParentIds, since: Day }
 
-fn add_parents(caller: SignedIn<Text>, edit tx: Tx, id: Int, new: NewParents) -> Created<Added> {
+fn add_parents(caller: Writer, edit tx: Tx, id: Int, new: NewParents) -> Created<Added> {
   draft = ledger.begin(edit tx, caller, :parents)
   company = register.company(edit tx, draft.view, id)
   parent_ids = Set.of(new.parent_ids).keys().sorted()

@@ -3,15 +3,16 @@ import error
 import json { Json }
 import time { Date }
 import server/db { Page, Tx }
-import server/http { Created, SignedIn }
+import server/http { Created }
 import server/verbs { Verbs }
+import ./access { Router, Writer }
 import ./fields { Added, Day, Paging }
 import ./ledger { Viewpoint }
 import ./records
 import ./rules/dated
 import ./rules/thresholds { AppealDays, MinViolations, Policy, Rate, WindowDays }
 
-pub fn add_routes(edit router: http.Router<Text>) {
+pub fn add_routes(edit router: Router) {
   router.change("POST /policies", add_policy)
   router.query("GET /policies", list_policies)
   router.query("GET /policy", show_policy)
@@ -25,7 +26,7 @@ data NewPolicy is Json {
   appeal_days: AppealDays,
 }
 
-fn add_policy(caller: SignedIn<Text>, edit tx: Tx, new: NewPolicy) -> Created<Added> {
+fn add_policy(caller: Writer, edit tx: Tx, new: NewPolicy) -> Created<Added> {
   draft = ledger.begin(edit tx, caller, :policy)
   NewPolicy { since, window_days, min_violations, min_per_100_hours, appeal_days } = new
   tx.insert(records.new_policy(draft), Policy {

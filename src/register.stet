@@ -3,13 +3,14 @@ import error
 import json { Json }
 import sql { Row }
 import server/db { Page, Tx }
-import server/http { Created, SignedIn }
+import server/http { Created }
 import server/verbs { Verbs }
+import ./access { Router, Writer }
 import ./fields { Added, Name, Number, Paging }
 import ./ledger { Viewpoint }
 import ./records
 
-pub fn add_routes(edit router: http.Router<Text>) {
+pub fn add_routes(edit router: Router) {
   router.change("POST /companies", add_company)
   router.query("GET /companies", list_companies)
   router.query("GET /companies/:id", show_company)
@@ -26,7 +27,7 @@ data Search is http.Query { number: Number? = none }
 pub data Company is Json, Row { id: Int, number: Text, name: Text }
 
 // The official number is unique, so that a company's record can't be split in two.
-fn add_company(caller: SignedIn<Text>, edit tx: Tx, new: NewListing) -> Created<Added> {
+fn add_company(caller: Writer, edit tx: Tx, new: NewListing) -> Created<Added> {
   draft = ledger.begin(edit tx, caller, :company)
   Created(
     tx.execute_one<Added>("""
@@ -54,7 +55,7 @@ pub fn company(edit tx: Tx, view: Viewpoint, id: Int) -> Company {
 
 pub data Mine is Json, Row { id: Int, number: Text, name: Text }
 
-fn add_mine(caller: SignedIn<Text>, edit tx: Tx, new: NewListing) -> Created<Added> {
+fn add_mine(caller: Writer, edit tx: Tx, new: NewListing) -> Created<Added> {
   draft = ledger.begin(edit tx, caller, :mine)
   Created(
     tx.execute_one<Added>("""

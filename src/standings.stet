@@ -3,8 +3,8 @@
 import json { Json }
 import time { Date }
 import server/db { Tx }
-import server/http
 import server/verbs { Verbs }
+import ./access { Router }
 import ./appeals
 import ./citations
 import ./ledger { Viewpoint }
@@ -17,7 +17,7 @@ import ./rules/liability { Case, Citation }
 import ./rules/tally { Facts, Finding, Standing, Tally, Visit }
 import ./rules/thresholds { Policy, Window }
 
-pub fn add_routes(edit router: http.Router<Text>) {
+pub fn add_routes(edit router: Router) {
   router.query("GET /repeat-offenders", watchlist)
   router.query("GET /companies/:id/evidence", evidence)
 }

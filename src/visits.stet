@@ -1,8 +1,9 @@
 // Inspectors enter their visits, one for each day at a mine.
 import json { Json }
 import server/db { Page, Tx }
-import server/http { Created, SignedIn }
+import server/http { Created }
 import server/verbs { Verbs }
+import ./access { Router, Writer }
 import ./fields { Added, Day, Paging }
 import ./ledger { Viewpoint }
 import ./ownership
@@ -11,7 +12,7 @@ import ./register
 import ./rules/tally { Visit }
 import ./rules/thresholds { Hours }
 
-pub fn add_routes(edit router: http.Router<Text>) {
+pub fn add_routes(edit router: Router) {
   router.change("POST /mines/:id/visits", add_visit)
   router.query("GET /mines/:id/visits", list_visits)
 }
@@ -20,7 +21,7 @@ pub fn add_routes(edit router: http.Router<Text>) {
 type VisitHours = Hours where 0 < it <= 10_000
 data NewVisit is Json { day: Day, hours: VisitHours }
 
-fn add_visit(caller: SignedIn<Text>, edit tx: Tx, id: Int, new: NewVisit) -> Created<Added> {
+fn add_visit(caller: Writer, edit tx: Tx, id: Int, new: NewVisit) -> Created<Added> {
   draft = ledger.begin(edit tx, caller, :visit)
   mine = register.mine(edit tx, draft.view, id)
   draft.refuse_future(new.day)

@@ -2,26 +2,22 @@
 import error
 import json { Json }
 import server/db { Tx }
-import server/http { Created, SignedIn }
+import server/http { Created }
 import server/verbs { Verbs }
+import ./access { Router, Writer }
 import ./appeals
 import ./fields { Added, Prose }
 import ./ledger { Entry, Viewpoint, Withdrawal }
 import ./ownership
 
-pub fn add_routes(edit router: http.Router<Text>) {
+pub fn add_routes(edit router: Router) {
   router.change("POST /entries/:id/withdrawal", add_withdrawal)
 }
 
 data NewWithdrawal is Json { reason: Prose }
 
 // It takes the role that may make that kind of entry.
-fn add_withdrawal(
-  caller: SignedIn<Text>,
-  edit tx: Tx,
-  id: Int,
-  new: NewWithdrawal,
-) -> Created<Added> {
+fn add_withdrawal(caller: Writer, edit tx: Tx, id: Int, new: NewWithdrawal) -> Created<Added> {
   before = ledger.latest(edit tx)
   entry =
     tx.find<Entry>(ledger.entries(before), id) else fail error.not_found("there's no entry {id}")
