@@ -1,7 +1,7 @@
 import keys
 import tasks
 import server/scenarios { anonymous, wait }
-import ./office { admin, hire, with_server }
+import ./office { admin, hire, refusal, with_server }
 
 with scenarios, Keys, keys.KeyChecks = office.fake_keys()
 
@@ -25,6 +25,14 @@ test "a token works until it's replaced or revoked" {
     expect admin().delete("/accounts/3/token").status() == 204
     expect bo.get("/accounts").status() == 401
     expect admin().post("/accounts/99/token", "").status() == 404
+  })
+}
+
+test "the first admin's token is a setting, so it can't be revoked or replaced here" {
+  with_server(() => {
+    ann = hire("ann", :admin)
+    expect ann.delete("/accounts/1/token").status() == 409
+    expect refusal(ann.post("/accounts/1/token", "")) == "409 token_is_a_setting"
   })
 }
 
