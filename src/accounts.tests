@@ -1,7 +1,8 @@
 import keys
 import tasks
 import server/scenarios { anonymous, wait }
-import ./office { admin, hire, refusal, with_server }
+import ./access { Role }
+import ./office { admin, hire, refusal, with_server, with_token }
 
 with scenarios, Keys, keys.KeyChecks = office.fake_keys()
 
@@ -25,6 +26,21 @@ test "a token works until it's replaced or revoked" {
     expect admin().delete("/accounts/3/token").status() == 204
     expect bo.get("/accounts").status() == 401
     expect admin().post("/accounts/99/token", "").status() == 404
+  })
+}
+
+test "whichever account it is, its token ends just when the admin is told so" {
+  with_server(() => {
+    boss = hire("boss", :admin)
+    role = each(Role.all)
+    (id, holder) = each((1, admin()), (3, hire("ann", role)))
+    method = each("POST", "DELETE")
+
+    reply = boss.call(method, "/accounts/{id}/token", "")
+    expect holder.get("/entries").status() == if reply.status() < 300 { 401 } else { 200 }
+    if reply.status() == 201 {
+      expect with_token("heir", reply.text_at("token")).get("/entries").status() == 200
+    }
   })
 }
 
