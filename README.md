@@ -57,7 +57,7 @@ Every request needs a bearer token. A write answers 201 with its entry's `id`, a
 | | `/decisions`, which adopts today's list | `reason` |
 | The role that made it | `/entries/:id/withdrawal`, for a mistake | `reason` |
 
-An `admin` adds staff with `POST /accounts` (`name`, `role`), lists them with `GET /accounts`, and hands out or revokes a token with `POST` or `DELETE /accounts/:id/token`.
+An `admin` adds staff with `POST /accounts` (`name`, `role`), lists them with `GET /accounts`, and hands out or revokes a token with `POST` or `DELETE /accounts/:id/token`. The first admin's only token is `ADMIN_TOKEN`, so to end that one, change the setting and restart.
 
 | Any role may GET | For |
 |-|-|

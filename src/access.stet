@@ -23,7 +23,7 @@ pub type Sender { account_id: Int, token_hash: [u8; 32]? }
 pub type Router = http.Router<Sender>
 
 // The first migration adds this account.
-const admin_id = 1
+pub const first_admin_id = 1
 
 data TokenOwner is Row { id: Int, role: Role }
 
@@ -36,7 +36,7 @@ pub fn sign_in(request: http.SignInRequest, admin_token: keys.Key) -> auth.SignI
   if proof is not none {
     return auth.by_proof_lookup_with_id(
       proof,
-      _ => :found(Sender { account_id: admin_id, token_hash: none }, Int(Role.admin)),
+      _ => :found(Sender { account_id: first_admin_id, token_hash: none }, Int(Role.admin)),
       name_of,
     )
   }

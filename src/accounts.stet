@@ -1,4 +1,5 @@
 // An admin manages the accounts of the inspectorate's staff.
+import error
 import json { Json }
 import sql { Row }
 import server/auth
@@ -35,14 +36,19 @@ fn list_accounts(admin: Admin, edit tx: Tx, paging: Paging) -> Page<Account> {
 
 // The account's last token stops working.
 fn replace_token(admin: Admin, edit tx: Tx, id: Int) -> http.Response {
-  accounts = access.accounts_to_change(edit tx, admin)
   token = auth.new_token()
-  tx.must_change("update {accounts} set token_hash = {token.hash} where id = {id}")
+  store_token(edit tx, admin, id, token.hash)
   http.json_with_token(201, "token", token)
 }
 
 // The account itself stays, since it says who made its entries.
-fn revoke_token(admin: Admin, edit tx: Tx, id: Int) {
+fn revoke_token(admin: Admin, edit tx: Tx, id: Int) { store_token(edit tx, admin, id, none) }
+
+fn store_token(edit tx: Tx, admin: Admin, id: Int, hash: [u8; 32]?) {
+  if id == access.first_admin_id {
+    fail error.conflict("to end that token, change ADMIN_TOKEN", code: "token_is_a_setting")
+  }
+
   accounts = access.accounts_to_change(edit tx, admin)
-  tx.must_change("update {accounts} set token_hash = null where id = {id}")
+  tx.must_change("update {accounts} set token_hash = {hash} where id = {id}")
 }

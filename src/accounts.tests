@@ -1,7 +1,11 @@
 import keys
 import tasks
+import server/db { Schema }
 import server/scenarios { anonymous, wait }
+import server/test_db
 import ./access { Role }
+import ./database
+import ./main
 import ./office { admin, hire, refusal, with_server, with_token }
 
 with scenarios, Keys, keys.KeyChecks = office.fake_keys()
@@ -47,8 +51,21 @@ test "whichever account it is, its token ends just when the admin is told so" {
 test "the first admin's token is a setting, so it can't be revoked or replaced here" {
   with_server(() => {
     ann = hire("ann", :admin)
-    expect ann.delete("/accounts/1/token").status() == 409
+    expect refusal(ann.delete("/accounts/1/token")) == "409 token_is_a_setting"
     expect refusal(ann.post("/accounts/1/token", "")) == "409 token_is_a_setting"
+  })
+}
+
+const stored_tokens: Sql = """
+  update account set token_hash = sha256('a second token for the first admin');
+  insert into account (name, role, token_hash) values ('ann', 'admin', sha256('the token that Ann was given'))
+  """
+
+test "a token that the first release stored for the first admin ends, and no other does" {
+  test_db.run(main.main, database.Migrations.steps[..38], inserts: [stored_tokens], () => {
+    expect with_token("admin", "a second token for the first admin").get("/entries").status() == 401
+    expect with_token("ann", "the token that Ann was given").get("/entries").status() == 200
+    expect admin().get("/entries").status() == 200
   })
 }
 

@@ -195,5 +195,12 @@ pub Migrations is db.Schema {
     ).ignorable(),
     db_rules.on_update("unlisted_is_final", "unlisted", "false").ignorable(),
     db_rules.on_delete("unlisted_is_kept", "unlisted", "false").ignorable(),
+    db.step(
+      "first_admin_has_no_stored_token",
+      """
+        update account set token_hash = null where id = 1;
+        alter table account add check (id <> 1 or token_hash is null)
+        """,
+    ).ignorable(),
   ]
 }
