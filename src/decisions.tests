@@ -2,7 +2,7 @@ import json
 import keys
 import tasks
 import server/db
-import server/scenarios { TestClient, day, kill, start, wait }
+import server/scenarios { TestClient, day, kill, move_clock, start, wait }
 import server/test_db
 import ./database
 import ./main
@@ -50,6 +50,19 @@ test "a decision and its evidence read the same after backdated changes, a resta
     expect staff.get("/decisions/{added(staff.decide())}").int_at("companies.size") == 0
     expect staff.get("/decisions").int_at("items.size") == 2
     expect staff.get("/decisions/{id}/evidence/{staff.company("LATER")}").status() == 404
+  })
+}
+
+test "the decisions on an earlier day leave out those that were made after it" {
+  with_office(staff => {
+    _ = added(staff.set_policy())
+    first = added(staff.decide())
+    move_clock(day)
+    _ = added(staff.decide())
+
+    expect staff.get("/decisions").int_at("items.size") == 2
+    earlier = staff.get("/decisions?on=2027-03-01")
+    expect earlier.int_at("items.size") == 1 and earlier.int_at("items.0.id") == first
   })
 }
 
