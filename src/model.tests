@@ -33,6 +33,7 @@ type Event =
   | citation(Cited)
   | step(citation: Int, action: Action)
   | fix(Int)
+  | decision
 
 data Noted { id: Int, day: Int, event: Event }
 
@@ -126,6 +127,7 @@ data Controllers is Json { operator_id: Int, parent_ids: Set<Int> }
 data Standing is Json { company_id: Int, violations: Int, under_appeal: Int, hours: Hours }
 data Watchlist is Json { policy: Record, window: Window, companies: List<Standing> }
 data Cases is Json { items: List<Case> }
+data Records is Json { items: List<Record> }
 
 data Case is Json {
   id: Int,
@@ -337,6 +339,10 @@ fn Model.withdraw_one(edit self, staff: Office, edit rng: Rng) {
       expect refusal(withdraw(staff.inspector, noted.id)) == "409 permanent"
       return
     }
+    :decision => {
+      expect refusal(withdraw(staff.supervisor, noted.id)) == "409 permanent"
+      return
+    }
   }
 
   @expect_change(reply, (next, _) => next.history.retain(other => other.id != noted.id))
@@ -367,7 +373,9 @@ fn Model.decide(edit self, staff: Office, edit rng: Rng) -> Int {
     @set_policy(staff, edit rng, 1)
   }
 
-  added(staff.decide())
+  reply = staff.decide()
+  @note(reply, @today, :decision)
+  added(reply)
 }
 
 // This is none if the server refuses with that code.
@@ -382,9 +390,32 @@ fn shown_cases(staff: Office, path: Str) -> List<Case> {
   json.decode<Cases>(staff.get(path).body).items
 }
 
+fn shown_ids(staff: Office, path: Str) -> List<Int> {
+  json.decode<Records>(staff.get(path).body).items.map(record => record.id)
+}
+
+// A list of what has happened stops at the day that's asked about. One of control or thresholds
+// also has those that were still to start.
+fn Model.expect_lists(self, staff: Office, query: Str, day: Int) {
+  expect shown_ids(staff, "/decisions{query}") == @ids_until(day, event => event is :decision)
+  expect shown_ids(staff, "/policies{query}") == @ids_until(last_day, event => event is :policy(_))
+  for mine in @mines {
+    expect shown_ids(staff, "/mines/{mine}/visits{query}")
+      == @ids_until(day, event => event is :visit(at, _) and at == mine)
+    expect shown_ids(staff, "/mines/{mine}/operators{query}")
+      == @ids_until(last_day, event => event is :operator(at, _) and at == mine)
+  }
+
+  for company in @companies {
+    expect shown_ids(staff, "/companies/{company}/parents{query}")
+      == @ids_until(last_day, event => event is :parents(child, _) and child == company)
+  }
+}
+
 fn unfixed(cases: [Case]) -> List<Case> { cases.filter(case => case.fix is none) }
 
 fn Model.expect_agreement(self, staff: Office, query: Str, day: Int) {
+  @expect_lists(staff, query, day)
   expect shown<Watchlist>(staff, "/repeat-offenders{query}", unless: "no_policy") == @watchlist(day)
   for company in @companies {
     expect shown<Evidence>(staff, "/companies/{company}/evidence{query}", unless: "no_policy")
