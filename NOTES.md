@@ -30,6 +30,7 @@
 - Withdrawing a visit takes away its hours, but its citations stand. To correct the hours, withdraw the visit and enter it again.
 - A withdrawal is refused if it would leave a visit or a violation with no operator, or close a loop of owners.
 - `as_of` without `on` shows the day on which that entry was made.
-- A decision is always for today. Its evidence ignores `on`.
+- A decision is always for today. `on` leaves later decisions out of the list of them, but doesn't affect one that's read by its id, or its evidence.
+- `on` doesn't shorten the ledger, the registers, or the histories of control and thresholds, which include records that are still to start. Only `as_of` does.
 - An account has one role. An admin can read the records, but can't enter any.
 - A token stops working as soon as it's revoked or replaced, even for a request that's still being sent. A revocation waits for the changes that are already under way with that token.

@@ -55,7 +55,7 @@ fn add_decision(caller: Writer, edit tx: Tx, new: NewDecision) -> Created<Added>
 }
 
 fn list_decisions(view: Viewpoint, edit tx: Tx, paging: Paging) -> Page<Decision> {
-  tx.page<Decision>(records.decisions(view), "id", paging.page())
+  tx.page<Decision>(records.decisions(view).where("day <= {view.on}"), "id", paging.page())
 }
 
 // The decision, and the viewpoint from which it was made.
