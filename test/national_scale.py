@@ -9,10 +9,12 @@ import urllib.request
 from concurrent.futures import ThreadPoolExecutor
 
 COMPANIES, MINES, VISITS = 5_000, 15_000, 200_000
+WITHDRAWN = 40_000
 ADMIN_TOKEN = "the-admin-token-for-this-script"
 
 # Each kind of record has its own million ids. The companies make a tree under company 1, in which
-# most have two parents. Each visit has a citation, and every fifth of those is under appeal.
+# most have two parents. Each visit has a citation, and every fifth of those is under appeal. The
+# visits from id 7e6 on came from a faulty import, and are withdrawn.
 RECORDS = f"""
 insert into company select n, 'C' || n, 'Company ' || n from generate_series(1, {COMPANIES}) n;
 insert into mine select 1e6 + n, 'M' || n, 'Mine ' || n from generate_series(1, {MINES}) n;
@@ -25,6 +27,8 @@ insert into visit select 4e6 + n, 1e6 + 1 + n % {MINES}, current_date - 40 - n %
   from generate_series(1, {VISITS}) n;
 insert into citation select id + 1e6, 'V' || id, id, mine_id, 'Loose roof', day, day, day + 30 from visit;
 insert into appeal_step select id + 1e6, id, 'filed', issued_on, 'Disputed' from citation where id % 5 = 0;
+insert into visit select 7e6 + n, 1e6 + 1 + n % {MINES}, current_date - n % 1000, 80
+  from generate_series(1, {WITHDRAWN}) n;
 """
 KINDS = {"company": "company", "mine": "mine", "parent_record": "parents", "operator_record": "operator",
          "visit": "visit", "citation": "citation", "appeal_step": "appeal_step"}
@@ -39,7 +43,10 @@ def load_records():
             analyze entry;
             insert into public.{table} select * from {table};
             analyze public.{table};"""
-    script += "update ledger set last_id = (select max(id) from entry);"
+    script += """
+        insert into entry select id + 1e6, 'visit', 1, now(), current_date, id, 'Faulty' from visit where id > 7e6;
+        analyze entry;
+        update ledger set last_id = (select max(id) from entry);"""
     subprocess.run(["psql", "-q", "-v", "ON_ERROR_STOP=1", os.environ["DATABASE_URL"]],
                    input=script, text=True, check=True)
 
@@ -104,7 +111,12 @@ def check():
     assert len(evidence["citations"]) == len(evidence["visits"]) == VISITS
 
 
-server = subprocess.Popen([os.environ["PROGRAM"]], env={**os.environ, "ADMIN_TOKEN": ADMIN_TOKEN})
+# Postgres gets the least working memory that it allows. So a statement that's only fast while its
+# rows fit in that fails here, and not after years of records.
+url = os.environ["DATABASE_URL"]
+url += ("&" if "?" in url else "?") + "options=-c%20work_mem%3D64kB"
+server = subprocess.Popen([os.environ["PROGRAM"]],
+                          env={**os.environ, "ADMIN_TOKEN": ADMIN_TOKEN, "DATABASE_URL": url})
 try:
     check()
 finally:
