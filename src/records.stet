@@ -11,10 +11,18 @@ fn entered<T: sql.Named>(rows: Writable<T>, view: Viewpoint) -> sql.Rows<T> {
   rows.read_only().where("id <= {view.as_of}")
 }
 
-// For the kinds of record that can be withdrawn.
-fn unwithdrawn<T: sql.Named>(rows: Writable<T>, view: Viewpoint) -> sql.Rows<T> {
+// For the kinds of record that can be withdrawn. `id` is that column, with its table's name.
+fn unwithdrawn<T: sql.Named>(
+  rows: Writable<T>,
+  id: sql.Fragment<T>,
+  view: Viewpoint,
+) -> sql.Rows<T> {
+  // With many withdrawals, the usual ways to say this take quadratic time. `not in` does once they
+  // outgrow work_mem, and `not exists` has Postgres expect no rows, and so join by nested loops.
   entered(rows, view).where("""
-    id not in (select entry.withdraws from {ledger.entries(view)} where entry.withdraws is not null)
+    exists (
+      select 1 from {ledger.entries(view)} where entry.withdraws is not null and entry.withdraws = {id}
+    ) is false
     """)
 }
 
@@ -43,7 +51,9 @@ pub fn new_mine(draft: Draft) -> Writable<Mines> {
 pub type Operators {}
 Operators is tables.Shared { name = "operator_record" }
 
-pub fn operators(view: Viewpoint) -> sql.Rows<Operators> { unwithdrawn(Operators.rows(), view) }
+pub fn operators(view: Viewpoint) -> sql.Rows<Operators> {
+  unwithdrawn(Operators.rows(), "operator_record.id", view)
+}
 
 pub fn new_operator(draft: Draft) -> Writable<Operators> {
   proved require draft.kind == :operator
@@ -54,7 +64,9 @@ pub fn new_operator(draft: Draft) -> Writable<Operators> {
 pub type Parents {}
 Parents is tables.Shared { name = "parent_record" }
 
-pub fn parents(view: Viewpoint) -> sql.Rows<Parents> { unwithdrawn(Parents.rows(), view) }
+pub fn parents(view: Viewpoint) -> sql.Rows<Parents> {
+  unwithdrawn(Parents.rows(), "parent_record.id", view)
+}
 
 pub fn new_parents(draft: Draft) -> Writable<Parents> {
   proved require draft.kind == :parents
@@ -65,7 +77,9 @@ pub fn new_parents(draft: Draft) -> Writable<Parents> {
 pub type Policies {}
 Policies is tables.Shared { name = "policy" }
 
-pub fn policies(view: Viewpoint) -> sql.Rows<Policies> { unwithdrawn(Policies.rows(), view) }
+pub fn policies(view: Viewpoint) -> sql.Rows<Policies> {
+  unwithdrawn(Policies.rows(), "policy.id", view)
+}
 
 pub fn new_policy(draft: Draft) -> Writable<Policies> {
   proved require draft.kind == :policy
@@ -76,7 +90,7 @@ pub fn new_policy(draft: Draft) -> Writable<Policies> {
 pub type Visits {}
 Visits is tables.Shared { name = "visit" }
 
-pub fn visits(view: Viewpoint) -> sql.Rows<Visits> { unwithdrawn(Visits.rows(), view) }
+pub fn visits(view: Viewpoint) -> sql.Rows<Visits> { unwithdrawn(Visits.rows(), "visit.id", view) }
 
 pub fn new_visit(draft: Draft) -> Writable<Visits> {
   proved require draft.kind == :visit
@@ -99,7 +113,7 @@ pub type AppealSteps {}
 AppealSteps is tables.Shared { name = "appeal_step" }
 
 pub fn appeal_steps(view: Viewpoint) -> sql.Rows<AppealSteps> {
-  unwithdrawn(AppealSteps.rows(), view)
+  unwithdrawn(AppealSteps.rows(), "appeal_step.id", view)
 }
 
 pub fn new_appeal_step(draft: Draft) -> Writable<AppealSteps> {
@@ -111,7 +125,7 @@ pub fn new_appeal_step(draft: Draft) -> Writable<AppealSteps> {
 pub type Fixes {}
 Fixes is tables.Shared { name = "fix" }
 
-pub fn fixes(view: Viewpoint) -> sql.Rows<Fixes> { unwithdrawn(Fixes.rows(), view) }
+pub fn fixes(view: Viewpoint) -> sql.Rows<Fixes> { unwithdrawn(Fixes.rows(), "fix.id", view) }
 
 pub fn new_fix(draft: Draft) -> Writable<Fixes> {
   proved require draft.kind == :fix
