@@ -42,7 +42,7 @@ get /decisions/9/evidence/2
 
 ## The API
 
-Every request needs a bearer token. A write answers 201 with its entry's `id`, and can be retried safely under an `Idempotency-Key` header. A refusal is `{"error", "code"}`, where a conflict has a code such as `no_operator`.
+Every request needs a bearer token. A write answers 201 with its entry's `id`, and can be retried safely for a day under an `Idempotency-Key` header. A refusal is `{"error", "code"}`, where a conflict has a code such as `no_operator`.
 
 | Role | POST to | Body |
 |-|-|-|
@@ -73,7 +73,7 @@ An `admin` adds staff with `POST /accounts` (`name`, `role`), lists them with `G
 | `/policy`, `/policies` | The thresholds in force, and all that have been set |
 | `/entries`, `/entries/:id` | Who entered what, and when |
 
-These take `?on=2026-05-31` for how things stood on an earlier day, and `?as_of=7` to leave out all that was entered after entry 7. So `as_of` with a ruling's id shows what was on record when it was made. Lists that have `items` come in pages of up to 100: pass a page's `next` as `?after=`.
+These take `?on=2026-05-31` for how things stood on an earlier day, and `?as_of=7` to leave out all that was entered after entry 7. So `as_of` with a ruling's id shows what was on record when it was made. NOTES.md names the few that `on` doesn't affect. Lists that have `items` come in pages of up to 100: pass a page's `next` as `?after=`.
 
 ## What's proved, and what's tested
 
@@ -86,17 +86,21 @@ Proved, of the calculations in src/rules, for whatever records they're given:
 - **The list.** A company is listed exactly when it has at least `min_violations`, and at least `min_per_100_hours` for every 100 hours. Nothing is rounded. Each is listed once, with the most violations first, and ties go by id.
 - **Evidence.** The visits and citations that are picked for a company's evidence are just those charged to it, and add up to its figures. The records of control that are picked are just those that say who was over each of those mines on the day.
 
-It's also proved that the tables of visits and citations are only opened for writing to an inspector, those of control to a registrar, and that of appeals to an appeals officer. Each other table of records needs the role that src/ledger.stet gives it.
+It's also proved that the tables of visits and citations are only opened for writing to an inspector, those of control to a registrar, and that of appeals to an appeals officer. Each other table of records needs the role that src/ledger.stet gives it. That a withdrawal needs the same role as its entry is only tested.
 
 The proofs say nothing of a call that panics or never ends, and they stop at the SQL. So these are only tested, by examples and against a plain model, which compares the records in each reply over random histories of sales, policies, appeals and withdrawals:
 - The routes hand those calculations the right records and days, and act on their answers. That includes finding a citation's fix, and leaving fixed hazards out of the lists.
 - A withdrawal takes effect, unless it would leave a visit or a violation with no operator, a loop of owners or a gap in an appeal.
 - `as_of` and a decision's evidence never change, whatever is entered or withdrawn afterward. One decision's evidence is also compared with what the first release gave, in src/golden.
 
-Examples alone test the roles for the other kinds of record, pages, writes that race, lost replies and crashes.
+Examples alone test the roles for the other kinds of record, signing in, the end of a token, pages, writes that race, lost replies and crashes.
 
 Checked at run time:
-- The database refuses to update or delete a record. It doesn't stop another program from adding a row under an earlier entry's number.
+- The database refuses to update or delete a record. It doesn't stop another program from adding a row under an earlier entry's number, which can change a decision's evidence.
 - A decision stores every company's figures. Each time that a company's evidence is rebuilt, its figures and whether it's listed are compared with those, and a mismatch gets a 500. That doesn't notice a change to the records shown that leaves the figures alone. A decision that the first release made has figures only for the companies that it listed, so any other is only checked to be still off its list.
 
-test/national_scale.py runs the built program on 15,000 mines, with 200,000 visits and as many citations in the window. The list takes about 2 seconds, and other writes wait that long while a decision is made.
+## Size
+
+test/national_scale.py runs the built program on 15,000 mines, with 200,000 visits and as many citations in the window, 40,000 withdrawals, and the least working memory that Postgres allows. The list takes under 2 seconds, and other writes wait that long while a decision is made.
+
+A company's evidence comes in one reply, and gets a 507 if it needs over 1 GB to build. That takes about 100,000 citations with descriptions of 5,000 characters. With 500 characters, 200,000 fit.
