@@ -1,14 +1,7 @@
 # Notes
 
 ## Open questions
-- **Should a slow appeal be able to outlast the window?** A violation is in the window of the day that it occurred, beside the hours of that time. So one that is upheld after that day has left the window never counts. The other choice is to date it by when it became final. Each company's figures show how many citations are under appeal, so that stalling can be seen. For the same reason, under thresholds whose `appeal_days` is at least `window_days`, no citation that goes unappealed ever counts. Such thresholds are accepted.
-- **Should an upheld citation wait out a further time to appeal?** Here it counts from the day of the ruling, and stops again if the ruling is appealed.
-- **Does a parent that buys an operator take on its record?** Here it doesn't, since that is a sale of the operator's mines by another name. The operator keeps its own record, and so do the parents that it had at the time.
-- **Does cancelling a citation close its hazard?** Here it doesn't. A citation can be cancelled on a point of procedure while the danger remains, so only an inspector closes a hazard.
-- **May an appeal be filed late?** Here the appeals officer decides. The service records it, and the citation stops counting until there is a ruling.
-- **Should a backdated sale need a second person's approval?** Here one registrar can date a sale on or before the day of a violation that's already on record, which moves it to the buyer. Earlier decisions don't change, and the ledger shows who did it. The other choice is to refuse that, and then a sale that's reported late couldn't be entered.
-- **Should an inspector be able to withdraw a mistaken citation?** Here it takes a filing, a ruling that cancels it and a fix, none of which really happened, and its number stays used. The other choice lets an inspector erase a violation without an appeals officer.
-- **Should an admin be trusted with everyone's token?** Here an admin hands out each token, and so could enter records under another person's name. Changes of token aren't in the ledger. The other choice is to have staff sign in through the inspectorate's own identity service.
+None. The owner has settled the earlier ones, and the answers are among the rules below.
 
 ## Rules that must always hold
 1. A violation belongs to whoever ran the mine on the day that it occurred, and to that company's parents on that day. Selling the mine or the company never moves it to the buyer.
@@ -16,8 +9,19 @@
 3. Only final violations count toward repeat status. A citation that is under appeal or was cancelled doesn't, and nor does one that's unappealed while there's still time to appeal it.
 4. Each citation counts once in a parent company's total, however many ways the parent controls the mine.
 5. A company is listed for closer inspection exactly when it meets the inspectorate's own thresholds.
-6. The evidence for an earlier decision reads the same for ever, whatever is entered or corrected afterward.
-7. Only inspectors enter visits and citations, only registry staff record control, and only appeals officers decide appeals.
+6. An earlier decision, its evidence and every `as_of` answer read the same for ever, whatever is entered or corrected afterward, and whichever release they date from.
+7. Only inspectors enter visits and citations, only registry staff record control, and only appeals officers decide appeals or withdraw citations.
+8. Under `final_day`, with the window's length unchanged, a violation that's upheld and not appealed again counts for one whole window from the ruling, however long the appeal took.
+9. No two standing citations share a number, even when requests race.
+
+## Settled by the owner
+- An upheld citation counts at once, though the ruling can be appealed.
+- A parent that buys an operator takes on none of its earlier record.
+- Cancelling a citation leaves its hazard open.
+- A late appeal is accepted, and the citation stops counting until there's a ruling.
+- One registrar may backdate a sale, even if that moves a violation that's on record to the buyer.
+- An admin is trusted with everyone's token.
+- Whoever can write directly to the database is trusted too, so it has no insert rules, and evidence has no digest.
 
 ## Other rules
 - Control changes at the start of its day, so a violation on the day of a sale is the buyer's.
@@ -29,8 +33,13 @@
 - A citation is issued on its visit's day, even if it's entered later. It needs thresholds in force on that day, whose `appeal_days` fix its deadline for good. If it isn't appealed, it's final from the day after the deadline.
 - Filings and rulings alternate, in order of date. So a ruling can itself be appealed.
 - The window is `window_days` long, and ends with the day that's asked about. A company that has enough violations in it and no hours is listed.
-- An official number is used once among companies, once among mines and once among citations.
-- Records of control, thresholds, visits, fixes and a citation's last appeal step can be withdrawn. Companies, mines, citations, decisions and withdrawals can't. A mistaken citation is cancelled through an appeal.
+- The thresholds in force on the day that's asked about decide how that day is counted. Their `count_by` is `final_day` if it's left out, and a null gets 400. Thresholds from before there was a choice are `violation_day`. Replies show it only when it's `final_day`.
+- Under `final_day`, a final citation counts while the day that it last became final is in the window. That's the day of the latest ruling that upheld it or, if it hasn't been appealed, the day after its deadline. So one that has counted can count again after a late or a second appeal. `under_appeal` has all that are under appeal, however old. Evidence shows the citations that count, are under appeal or occurred in the window.
+- Under `violation_day`, the figures and the evidence have only the citations that occurred in the window.
+- Either way, hours go by the days of the visits.
+- An official number is used once among companies, once among mines and once among the citations that haven't been withdrawn.
+- Records of control, thresholds, visits, citations, fixes and a citation's last appeal step can be withdrawn. Companies, mines, decisions and withdrawals can't.
+- A citation can't be withdrawn while it has an appeal step or a fix that isn't withdrawn. Once it is, it's gone from every day's figures, evidence and lists, and needs no operator. Its visit stands. Only the ledger, earlier decisions and an earlier `as_of` still show it.
 - Withdrawing a visit takes away its hours, but its citations stand. To correct the hours, withdraw the visit and enter it again.
 - A withdrawal is refused if it would leave a visit or a violation with no operator, or close a loop of owners.
 - `as_of` without `on` shows the day on which that entry was made.
