@@ -1,0 +1,51 @@
+import keys
+import sql
+import server/scenarios
+import server/test_db
+import ./main
+import ./office { Office }
+
+with scenarios, Keys, keys.KeyChecks = office.fake_keys()
+
+// Company 2 lost a four-year appeal ten days ago, and decision 9 then listed nobody.
+const rows_before_count_by: Sql = """
+  insert into entry (id, kind, account_id, recorded_at, recorded_on)
+    select id, kind, 1, '2027-03-01 08:00Z', '2027-03-01' from unnest(array[
+      'policy', 'company', 'mine', 'operator', 'visit', 'citation', 'appeal_step', 'appeal_step', 'decision'
+    ]) with ordinality as made (kind, id);
+  insert into policy values (1, '2020-01-01', 365, 1, 0, 30);
+  insert into company values (2, 'A', 'Name of A');
+  insert into mine values (3, 'M', 'Name of M');
+  insert into operator_record values (4, 3, 2, '2020-01-01');
+  insert into visit values (5, 3, '2023-01-10', 8);
+  insert into citation values (6, '9001', 5, 3, 'Loose roof', '2023-01-10', '2023-01-10', '2023-02-09');
+  insert into appeal_step values
+    (7, 6, 'filed', '2023-01-20', 'As argued'), (8, 6, 'upheld', '2027-02-19', 'As argued');
+  insert into decision values (9, '2027-03-01', 'Quarterly review');
+  insert into unlisted values (9, 2, 0, 0, 0);
+  update ledger set last_id = 9
+
+  """
+
+// Each line has a path, and what the last release without `count_by` answered on those rows.
+const replies_before_count_by: Str = embed "golden/before_count_by.txt"
+
+fn after_upgrade(scene: fn(Office)) {
+  test_db.run(main.main, Migrations.steps[..42], inserts: [rows_before_count_by], () => {
+    scene(office.hire_all())
+  })
+}
+
+fn expect_old_replies(staff: Office) {
+  for line in replies_before_count_by.lines() {
+    (path, body) = line.cut(' ')
+    expect body == staff.get(path).body
+  }
+}
+
+test "a decision and `as_of` read as they did before there was a choice of how to count" {
+  after_upgrade(staff => {
+    expect_old_replies(staff)
+    expect staff.get("/repeat-offenders").int_at("companies.size") == 0
+  })
+}
