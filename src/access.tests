@@ -56,7 +56,10 @@ test "each kind of record can be entered and withdrawn by just one role" {
       expect anonymous().post(path, body).status() == 401
       for other in others { expect other.post(path, body).status() == 403 }
       id = added(author.post(path, body))
-      for other in others { expect withdraw(other, id).status() == 403 }
+      withdrawer = if path.ends_with("/citations") { staff.officer.name } else { author.name }
+      for other in everyone.filter(client => client.name != withdrawer) {
+        expect withdraw(other, id).status() == 403
+      }
     }
 
     for path in reads {

@@ -64,6 +64,18 @@ fn add_citation(caller: Writer, edit tx: Tx, id: Int, new: NewCitation) -> Creat
   )
 }
 
+// Refuses to withdraw a citation that other records rest on.
+pub fn check_unused(edit tx: Tx, view: Viewpoint, id: Int) {
+  follow_up = tx.one<Int>("""
+    select id from {records.appeal_steps(view)} where citation_id = {id}
+    union all select id from {records.fixes(view)} where citation_id = {id}
+    limit 1
+    """)
+  if follow_up is not none {
+    fail error.conflict("the citation has an appeal step or a fix", code: "citation_in_use")
+  }
+}
+
 pub fn cases(edit tx: Tx, view: Viewpoint, citations: [Citation]) -> List<Case> {
   control = ownership.control_of(edit tx, view, citations.map(cited => cited.mine_id))
   ids = citations.map(cited => cited.id)

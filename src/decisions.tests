@@ -117,10 +117,11 @@ test "a decision and its evidence read the same as each record behind them is wi
     for case in shown.citations {
       if case.fix is some(fix) { mistakes.push((staff.inspector, fix.id)) }
       for step in reverse case.appeal { mistakes.push((staff.officer, step.id)) }
+      mistakes.push((staff.officer, case.citation.value.id))
     }
 
     for record in shown.parent_records { mistakes.push((staff.registrar, record.id)) }
-    expect mistakes.size == 12
+    expect mistakes.size == 17
 
     for (author, entry_id) in mistakes {
       _ = added(withdraw(author, entry_id))

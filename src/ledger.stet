@@ -14,18 +14,18 @@ import server/verbs
 import ./access { Role, Sender, Writer }
 import ./fields { Day }
 
-// What an entry records, and who may make one.
-pub table Kind | author: Role {
-  company      | :registrar
-  mine         | :registrar
-  operator     | :registrar
-  parents      | :registrar
-  policy       | :supervisor
-  visit        | :inspector
-  citation     | :inspector
-  appeal_step  | :appeals_officer
-  fix          | :inspector
-  decision     | :supervisor
+// What an entry records, who may make one, and who may ask to withdraw it.
+pub table Kind | author: Role     | withdrawer: Role {
+  company      | :registrar       | :registrar
+  mine         | :registrar       | :registrar
+  operator     | :registrar       | :registrar
+  parents      | :registrar       | :registrar
+  policy       | :supervisor      | :supervisor
+  visit        | :inspector       | :inspector
+  citation     | :inspector       | :appeals_officer
+  appeal_step  | :appeals_officer | :appeals_officer
+  fix          | :inspector       | :inspector
+  decision     | :supervisor      | :supervisor
 }
 
 pub Kind is Json
@@ -100,11 +100,8 @@ fn day_of(moment: Moment) -> Date { settings.Given<Zone>.get().to_local(moment).
 // The entry that a transaction is making. `view` is today, with all that has been entered.
 pub check Draft { pub id: Int, pub kind: Kind, pub view: Viewpoint }
 
-pub data Withdrawal { entry_id: Int, reason: Text }
-
-// Every change to the records starts here. The counter's row stays locked until the commit, so
-// changes take turns, what each has checked stays true, and entries are committed in order.
-pub fn begin(edit tx: Tx, caller: Writer, kind: Kind, withdrawal: Withdrawal? = none) -> Draft {
+// Every new record starts here.
+pub fn begin(edit tx: Tx, caller: Writer, kind: Kind) -> Draft {
   claim if succeeds { result.kind == kind and caller.role == Int(kind.author) }
 
   // SPEC.md gives these jobs to these roles, so the table of kinds can't hand them to others.
@@ -114,6 +111,28 @@ pub fn begin(edit tx: Tx, caller: Writer, kind: Kind, withdrawal: Withdrawal? = 
 
   if caller.role != Int(kind.author) { fail error.forbidden("that needs the role {kind.author}") }
 
+  view = add_entry(edit tx, caller, kind, none)
+  Draft { id: view.as_of, kind, view }
+}
+
+// Returns today, without the mistake. There's no draft, so whoever may withdraw a kind of record
+// doesn't get to add one.
+pub fn withdraw(edit tx: Tx, caller: Writer, mistake: Entry, reason: Str) -> Viewpoint {
+  // Nobody erases a violation without an appeals officer.
+  claim if succeeds and mistake.kind == :citation { caller.role == Int(Role.appeals_officer) }
+  claim if succeeds and mistake.kind != :citation { caller.role == Int(mistake.kind.author) }
+
+  role = mistake.kind.withdrawer
+  if caller.role != Int(role) { fail error.forbidden("that needs the role {role}") }
+
+  add_entry(edit tx, caller, mistake.kind, Withdrawal { entry_id: mistake.id, reason })
+}
+
+data Withdrawal { entry_id: Int, reason: Text }
+
+// The counter's row stays locked until the commit, so changes take turns, what each has checked
+// stays true, and entries are committed in order.
+fn add_entry(edit tx: Tx, caller: Writer, kind: Kind, withdrawal: Withdrawal?) -> Viewpoint {
   id = row.required(
     tx.execute_one<Int>("update {Counter.rows()} set last_id = last_id + 1 returning last_id")
   )
@@ -127,7 +146,7 @@ pub fn begin(edit tx: Tx, caller: Writer, kind: Kind, withdrawal: Withdrawal? = 
     """)
     else fail error.conflict("that entry has already been withdrawn", code: "already_withdrawn")
 
-  Draft { id, kind, view: Viewpoint { as_of: id, on: today } }
+  Viewpoint { as_of: id, on: today }
 }
 
 // For a day on which something is said to have happened.

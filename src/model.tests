@@ -103,6 +103,7 @@ fn Model.is_sound(self) -> Bool {
     :visit(mine, _) => @operator(mine, noted.day) is not none
     :citation(cited) =>
       @operator(cited.mine, cited.occurred) is not none and @is_followed_up_in_order(noted, cited)
+    :step(citation, _) | :fix(citation) => @history.any(other => other.id == citation)
     else => true
   })
 }
@@ -334,11 +335,7 @@ fn Model.withdraw_one(edit self, staff: Office, edit rng: Rng) {
     :operator(_, _) | :parents(_, _) => withdraw(staff.registrar, noted.id)
     :visit(_, _) | :fix(_) => withdraw(staff.inspector, noted.id)
     :policy(_) => withdraw(staff.supervisor, noted.id)
-    :step(_, _) => withdraw(staff.officer, noted.id)
-    :citation(_) => {
-      expect refusal(withdraw(staff.inspector, noted.id)) == "409 permanent"
-      return
-    }
+    :citation(_) | :step(_, _) => withdraw(staff.officer, noted.id)
     :decision => {
       expect refusal(withdraw(staff.supervisor, noted.id)) == "409 permanent"
       return

@@ -101,7 +101,9 @@ pub fn new_visit(draft: Draft) -> Writable<Visits> {
 pub type Citations {}
 Citations is tables.Shared { name = "citation" }
 
-pub fn citations(view: Viewpoint) -> sql.Rows<Citations> { entered(Citations.rows(), view) }
+pub fn citations(view: Viewpoint) -> sql.Rows<Citations> {
+  unwithdrawn(Citations.rows(), "citation.id", view)
+}
 
 pub fn new_citation(draft: Draft) -> Writable<Citations> {
   proved require draft.kind == :citation

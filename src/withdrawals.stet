@@ -6,8 +6,9 @@ import server/http { Created }
 import server/verbs { Verbs }
 import ./access { Router, Writer }
 import ./appeals
+import ./citations
 import ./fields { Added, Prose }
-import ./ledger { Entry, Viewpoint, Withdrawal }
+import ./ledger { Entry, Viewpoint }
 import ./ownership
 
 pub fn add_routes(edit router: Router) {
@@ -16,25 +17,24 @@ pub fn add_routes(edit router: Router) {
 
 data NewWithdrawal is Json { reason: Prose }
 
-// It takes the role that may make that kind of entry.
 fn add_withdrawal(caller: Writer, edit tx: Tx, id: Int, new: NewWithdrawal) -> Created<Added> {
   before = ledger.latest(edit tx)
   entry =
     tx.find<Entry>(ledger.entries(before), id) else fail error.not_found("there's no entry {id}")
-  draft = ledger.begin(edit tx, caller, entry.kind, Withdrawal { entry_id: id, reason: new.reason })
+  after = ledger.withdraw(edit tx, caller, entry, new.reason)
   if entry.withdraws is not none { fail permanent() }
 
-  // `before` has the record, and the draft's view has what's left without it.
+  // `before` has the record, and `after` has what's left without it.
   match entry.kind {
     :policy | :visit | :fix => {}
-    :operator => ownership.check_without_operator(edit tx, before, draft.view, id)
-    :parents => ownership.check_without_parents(edit tx, before, draft.view, id)
-    :appeal_step => appeals.check_without_step(edit tx, before, draft.view, id)
-    // Only an appeals officer's ruling can cancel a citation.
-    :company | :mine | :citation | :decision => fail permanent()
+    :operator => ownership.check_without_operator(edit tx, before, after, id)
+    :parents => ownership.check_without_parents(edit tx, before, after, id)
+    :appeal_step => appeals.check_without_step(edit tx, before, after, id)
+    :citation => citations.check_unused(edit tx, after, id)
+    :company | :mine | :decision => fail permanent()
   }
 
-  Created(Added { id: draft.id })
+  Created(Added { id: after.as_of })
 }
 
 fn permanent() -> error.Error {

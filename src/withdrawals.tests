@@ -21,7 +21,7 @@ test "a withdrawn visit loses its hours but not its citations, and earlier reads
 
     expect refusal(withdraw(staff.inspector, visit)) == "409 already_withdrawn"
     expect refusal(withdraw(staff.inspector, id)) == "409 permanent"
-    expect refusal(withdraw(staff.inspector, cited)) == "409 permanent"
+    expect withdraw(staff.inspector, cited).status() == 403
     expect refusal(withdraw(staff.supervisor, added(staff.decide()))) == "409 permanent"
     expect withdraw(staff.inspector, 99).status() == 404
   })
@@ -106,5 +106,94 @@ test "a ruling and two withdrawals of its appeal race, and only one gets in" {
     expect statuses.sorted() == [201, 409, 409]
     expect staff.get("/citations/{cited}").int_at("appeal.size")
       == if statuses[ruling_at] == 201 { 2 } else { 0 }
+  })
+}
+
+test "an appeals officer withdraws a citation that was entered on the wrong mine" {
+  with_office(staff => {
+    _ = added(staff.set_policy(min_violations: 1))
+    acme = staff.company("ACME")
+    mine = staff.mine("PIT", acme)
+    cited = added(staff.cite(added(staff.visit(mine, "2026-11-21")), "9001"))
+    decision = added(staff.decide())
+    expect staff.get("/decisions/{decision}").int_at("companies.0.company_id") == acme
+    earlier = ["/decisions/{decision}/evidence/{acme}", "/citations/{cited}?as_of={decision}"]
+    before = earlier.map(path => staff.get(path).body)
+    expect before.all(body => body.contains(`"number":"9001"`))
+
+    expect withdraw(staff.inspector, cited).status() == 403
+    expect withdraw(staff.supervisor, cited).status() == 403
+    id = added(withdraw(staff.officer, cited))
+
+    for query in ["", "?on=2027-01-01"] {
+      expect staff.get("/repeat-offenders{query}").int_at("companies.size") == 0
+      evidence = staff.get("/companies/{acme}/evidence{query}")
+      expect evidence.int_at("citations.size") == 0 and evidence.json_at("standing.hours") == "8.00"
+      for path in [
+        "/companies/{acme}/hazards",
+        "/mines/{mine}/hazards",
+        "/mines/{mine}/citations",
+      ] {
+        expect staff.get("{path}{query}").int_at("items.size") == 0
+      }
+
+      expect staff.get("/citations/{cited}{query}").status() == 404
+    }
+
+    expect staff.appeal(cited, :filed, "2026-11-22").status() == 404
+    expect staff.fix(cited, "2026-11-22").status() == 404
+    expect refusal(withdraw(staff.officer, cited)) == "409 already_withdrawn"
+    expect refusal(withdraw(staff.officer, id)) == "409 permanent"
+
+    expect earlier.map(path => staff.get(path).body) == before
+    expect staff.get("/entries/{cited}").text_at("kind") == "citation"
+    expect staff.get("/entries/{id}").int_at("withdraws") == cited
+  })
+}
+
+test "a citation is withdrawn only after its appeal and its fix, and then needs no operator" {
+  with_office(staff => {
+    _ = added(staff.set_policy())
+    mine = staff.mine("PIT", staff.company("ACME"))
+    record = staff.get("/mines/{mine}/operators").int_at("items.0.id")
+    visit = added(staff.visit(mine, "2023-01-10"))
+    cited = added(staff.cite(visit, "9001"))
+    follow_ups = [
+      (staff.officer, added(staff.appeal(cited, :filed, "2023-01-20"))),
+      (staff.inspector, added(staff.fix(cited, "2023-01-20"))),
+    ]
+
+    first = each(0, 1)
+    for at in [first, 1 - first] {
+      expect refusal(withdraw(staff.officer, cited)) == "409 citation_in_use"
+      _ = added(withdraw(follow_ups[at].0, follow_ups[at].1))
+    }
+
+    _ = added(withdraw(staff.officer, cited))
+    expect refusal(withdraw(staff.registrar, record)) == "409 no_operator"
+    _ = added(withdraw(staff.inspector, visit))
+    _ = added(withdraw(staff.registrar, record))
+  })
+}
+
+test "a citation's withdrawal races its appeal or its fix, and only one gets in" {
+  with_office(staff => {
+    _ = added(staff.set_policy())
+    cited = staff.violation(staff.mine("PIT", staff.company("ACME")), "2026-06-01")
+    is_fix = each(true, false)
+    statuses = simulate(
+      only: [],
+      () => tasks.all(
+        () => withdraw(staff.officer, cited).status(),
+        () => if is_fix {
+          staff.fix(cited, "2026-06-02").status()
+        } else {
+          staff.appeal(cited, :filed, "2026-06-02").status()
+        },
+      ),
+    )
+
+    expect statuses is (201, 404) | (409, 201)
+    expect staff.get("/citations/{cited}").status() == if statuses.0 == 201 { 404 } else { 200 }
   })
 }
