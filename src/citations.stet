@@ -52,16 +52,25 @@ fn add_citation(caller: Writer, edit tx: Tx, id: Int, new: NewCitation) -> Creat
   appeal_days = policies.policy_on(edit tx, draft.view, visit.day).appeal_days
   appeal_by = visit.day.plus_days(appeal_days) else panic("no visit is near the year 9999")
 
-  Created(
-    tx.execute_one<Added>("""
-      insert into {records.new_citation(draft)}
-        (id, number, visit_id, mine_id, description, occurred_on, issued_on, appeal_by)
-      values ({draft.id}, {new.number}, {visit.id}, {visit.mine_id}, {new.description}, {occurred_on},
-        {visit.day}, {appeal_by})
-      on conflict (number) do nothing returning id
-      """)
-      else fail error.conflict("another citation has that number", code: "number_taken")
-  )
+  // A withdrawn citation's number is free, so no index can check this. The ledger's lock keeps it
+  // true.
+  if tx.one<Int>("select id from {records.citations(draft.view)} where number = {new.number}")
+      is not none {
+    fail error.conflict("another citation has that number", code: "number_taken")
+  }
+
+  tx.insert(records.new_citation(draft), Citation {
+    id: draft.id,
+    number: new.number,
+    visit_id: visit.id,
+    mine_id: visit.mine_id,
+    description: new.description,
+    occurred_on,
+    issued_on: visit.day,
+    appeal_by,
+  })
+
+  Created(Added { id: draft.id })
 }
 
 // Refuses to withdraw a citation that other records rest on.

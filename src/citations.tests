@@ -1,6 +1,7 @@
 import keys
+import tasks
 import server/scenarios
-import ./office { added, refusal, with_office }
+import ./office { added, refusal, with_office, withdraw }
 import ./rules/control { Controllers }
 
 with scenarios, Keys, keys.KeyChecks = office.fake_keys()
@@ -56,5 +57,52 @@ test "a citation is entered once, and keeps the deadline that it was issued with
     expect refusal(staff.cite(visit, "C2", occurred_on: "2026-06-02")) == "409 out_of_order"
     expect refusal(staff.cite(visit, "C2", occurred_on: "2019-12-31")) == "409 no_operator"
     expect staff.cite(cited, "C2").status() == 404
+  })
+}
+
+test "a withdrawn citation's number is free for one new citation, each time" {
+  with_office(staff => {
+    _ = added(staff.set_policy())
+    acme = staff.company("ACME")
+    visits = ["M", "N", "O"].map(mine => added(staff.visit(staff.mine(mine, acme), "2026-11-21")))
+    for visit in visits {
+      cited = added(staff.cite(visit, "9001"))
+      for again in visits {
+        expect refusal(staff.cite(again, "9001")) == "409 number_taken"
+      }
+
+      _ = added(withdraw(staff.officer, cited))
+    }
+  })
+}
+
+test "no two standing citations share a number, when entries race each other and a withdrawal" {
+  with_office(staff => {
+    _ = added(staff.set_policy())
+    mine = staff.mine("PIT", staff.company("ACME"))
+    visit = added(staff.visit(mine, "2026-11-21"))
+
+    // One inspector's requests take turns by their token, so this needs several.
+    inspectors = ["ian", "ivy", "isa"].map(name => office.hire(name, :inspector))
+    is_already_free = each(true, false)
+    mistake = added(staff.cite(visit, "9001"))
+    if is_already_free { _ = added(withdraw(staff.officer, mistake)) }
+
+    body = `{"number":"9001","description":"Loose roof"}`
+    (statuses, _) = simulate(
+      only: [],
+      () => tasks.all(
+        () => tasks.map_index(
+          3,
+          i => inspectors[i].post("/visits/{visit}/citations", body).status(),
+        ),
+        () => if not is_already_free { _ = added(withdraw(staff.officer, mistake)) },
+      ),
+    )
+
+    entered = statuses.count(status => status == 201)
+    expect entered == 1 or (entered == 0 and not is_already_free)
+    expect statuses.count(status => status == 409) == 3 - entered
+    expect staff.get("/mines/{mine}/citations").int_at("items.size") == entered
   })
 }

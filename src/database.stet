@@ -202,5 +202,14 @@ pub Migrations is db.Schema {
         alter table account add check (id <> 1 or token_hash is null)
         """,
     ).ignorable(),
+    db.step(
+      "index_citation_by_number",
+      "create index concurrently if not exists citation_by_number on citation (number)",
+    ),
+    // A withdrawn citation keeps its row, and gives up its number. An older build would count it.
+    db.step(
+      "free_withdrawn_citation_numbers",
+      "alter table citation drop constraint citation_number_key",
+    ).block_rollback(),
   ]
 }

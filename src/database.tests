@@ -3,7 +3,7 @@ import sql
 import server/scenarios
 import server/test_db
 import ./main
-import ./office { Office }
+import ./office { Office, added, refusal, withdraw }
 
 with scenarios, Keys, keys.KeyChecks = office.fake_keys()
 
@@ -47,5 +47,14 @@ test "a decision and `as_of` read as they did before there was a choice of how t
   after_upgrade(staff => {
     expect_old_replies(staff)
     expect staff.get("/repeat-offenders").int_at("companies.size") == 0
+  })
+}
+
+test "a citation from before the upgrade keeps its number until it's withdrawn" {
+  after_upgrade(staff => {
+    expect refusal(staff.cite(5, "9001")) == "409 number_taken"
+    for entry_id in [8, 7, 6] { _ = added(withdraw(staff.officer, entry_id)) }
+    _ = added(staff.cite(5, "9001"))
+    expect_old_replies(staff)
   })
 }
