@@ -36,7 +36,8 @@ fn facts_at(edit tx: Tx, view: Viewpoint, policy: Policy, mine_ids: [Int]) -> Fa
     """)
 
   steps = appeals.steps_of(edit tx, view, findings.map(finding => finding.id))
-  Facts { window, control: ownership.control_of(edit tx, view, mine_ids), visits, findings, steps }
+  control = ownership.control_of(edit tx, view, mine_ids)
+  Facts { window, count_by: :violation_day, control, visits, findings, steps }
 }
 
 // Every company's figures.

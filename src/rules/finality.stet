@@ -64,6 +64,24 @@ pub fn status_on(appeal_by: Date, steps: [AppealStep], day: Date) -> Status {
   }
 }
 
+// The day on which a citation that's final on `day` last became so.
+pub fn final_since(appeal_by: Date, steps: [AppealStep], day: Date) -> Date? {
+  claim (result is not none) == (status_on(appeal_by, steps, day) == :final)
+  claim if result is some(since) { since <= day }
+
+  claim if result is some(since) and every step in steps { step.day > day } {
+    time.days_between(appeal_by, since) == 1
+  }
+
+  claim every step in steps {
+    if is_last_by(step, steps, day) and step.action == :upheld { result == step.day }
+  }
+
+  last = dated.in_force(steps, day)
+    else return if day > appeal_by { appeal_by.plus_days(1) } else { none }
+  if last.action == :upheld { last.day } else { none }
+}
+
 pub type Refusal = already_under_appeal | not_under_appeal | out_of_order
 
 // Filings and rulings alternate, in order of date. So a ruling can itself be appealed.

@@ -4,7 +4,7 @@ import sql { Row }
 import time { Date }
 import ./control { Control }
 import ./finality { AppealStep, Status }
-import ./thresholds { Hours, Policy, Window }
+import ./thresholds { CountBy, Hours, Policy, Window }
 
 pub data Visit is Json, Row { id: Int, mine_id: Int, day: Date, hours: Hours }
 
@@ -14,6 +14,7 @@ pub data Finding is Row { id: Int, mine_id: Int, occurred_on: Date, appeal_by: D
 // All that a tally goes by. Citations are judged as they stood on the window's last day.
 pub data Facts {
   window: Window,
+  count_by: CountBy,
   control: Control,
   visits: List<Visit>,
   findings: List<Finding>,
@@ -31,7 +32,53 @@ fn Facts.status_of(self, finding: Finding) -> Status {
   finality.status_on(finding.appeal_by, [], @window.last_day)
 }
 
-// The companies whose figures include what happened at this mine on this day.
+fn Facts.final_since(self, finding: Finding) -> Date? {
+  claim result
+    == finality.final_since(finding.appeal_by, @steps.get(finding.id) else [], @window.last_day)
+
+  if @steps.get(finding.id) is some(steps) {
+    return finality.final_since(finding.appeal_by, steps, @window.last_day)
+  }
+
+  finality.final_since(finding.appeal_by, [], @window.last_day)
+}
+
+// Whether the citation bears on the window's figures. Its status says on which, if any.
+fn Facts.is_current(self, finding: Finding) -> Bool {
+  claim if @count_by == :violation_day {
+    result == (@window.first_day <= finding.occurred_on <= @window.last_day)
+  }
+
+  claim if @count_by == :final_day {
+    result
+      == (@status_of(finding) == :under_appeal
+        or (@final_since(finding) is some(day) and @window.first_day <= day <= @window.last_day))
+  }
+
+  match @count_by {
+    :violation_day => @window.has(finding.occurred_on)
+    :final_day => if @final_since(finding) is some(day) {
+      @window.has(day)
+    } else {
+      @status_of(finding) == :under_appeal
+    }
+  }
+}
+
+// The companies whose figures the citation bears on.
+fn Facts.answering_for(self, finding: Finding) -> List<Int> {
+  // Whichever day it's counted by, it's charged by the day that it occurred.
+  claim every id: Int {
+    result.has(id)
+      == (@is_current(finding)
+        and @control.companies_over(finding.mine_id, finding.occurred_on).has(id))
+  }
+
+  if not @is_current(finding) { return [] }
+  @control.companies_over(finding.mine_id, finding.occurred_on)
+}
+
+// The companies that were over this mine on this day, if that's in the window.
 pub fn Facts.charged(self, mine_id: Int, day: Date) -> List<Int> {
   claim every id: Int {
     result.has(id)
@@ -61,15 +108,13 @@ fn Facts.count_citations(self, status: Status) -> Totals {
   // other.
   claim every id: Int {
     total(result, id) == @findings.count(finding => {
-      @status_of(finding) == status and @charged(finding.mine_id, finding.occurred_on).has(id)
+      @status_of(finding) == status and @answering_for(finding).has(id)
     })
   }
 
   var totals = Totals()
   for finding in @findings {
-    if @status_of(finding) == status {
-      add_to_each(edit totals, @charged(finding.mine_id, finding.occurred_on), 1)
-    }
+    if @status_of(finding) == status { add_to_each(edit totals, @answering_for(finding), 1) }
   }
 
   totals
@@ -100,14 +145,13 @@ pub type Tally { violations: Totals, under_appeal: Totals, hours: Totals }
 pub fn Facts.tally(self) -> Tally {
   claim every id: Int {
     result.standing(id).violations == @findings.count(finding => {
-      @status_of(finding) == :final and @charged(finding.mine_id, finding.occurred_on).has(id)
+      @status_of(finding) == :final and @answering_for(finding).has(id)
     })
   }
 
   claim every id: Int {
     result.standing(id).under_appeal == @findings.count(finding => {
-      @status_of(finding) == :under_appeal
-        and @charged(finding.mine_id, finding.occurred_on).has(id)
+      @status_of(finding) == :under_appeal and @answering_for(finding).has(id)
     })
   }
 
@@ -143,7 +187,13 @@ pub fn Tally.standing(self, company_id: Int) -> Standing {
   }
 }
 
-// The visits and citations that a company's figures rest on, including citations that aren't final.
+fn Facts.is_evidence_for(self, finding: Finding, company_id: Int) -> Bool {
+  (@window.has(finding.occurred_on) or @is_current(finding))
+    and @control.companies_over(finding.mine_id, finding.occurred_on).has(company_id)
+}
+
+// The visits and citations that a company's figures rest on, and its other citations that occurred
+// in the window.
 pub fn Facts.charged_to(self, company_id: Int) -> (List<Visit>, List<Finding>) {
   claim every visit: Visit {
     result.0.has(visit)
@@ -152,18 +202,29 @@ pub fn Facts.charged_to(self, company_id: Int) -> (List<Visit>, List<Finding>) {
 
   claim every finding: Finding {
     result.1.has(finding)
-      == (@findings.has(finding) and @charged(finding.mine_id, finding.occurred_on).has(company_id))
+      == (@findings.has(finding)
+        and (@answering_for(finding).has(company_id)
+          or @charged(finding.mine_id, finding.occurred_on).has(company_id)))
   }
 
   // Anyone who adds them up gets the company's figures.
   spec standing = @tally().standing(company_id)
   claim standing.hours.units == result.0.sum(visit => visit.hours.units)
-  claim standing.violations == result.1.count(finding => @status_of(finding) == :final)
+  claim standing.violations
+    == result.1.count(finding => @status_of(finding) == :final and @is_current(finding))
   claim standing.under_appeal == result.1.count(finding => @status_of(finding) == :under_appeal)
+
+  // Each final citation that's shown counts, unless it was somehow final before it occurred.
+  claim every finding in result.1 {
+    if @final_since(finding) is some(day)
+        and (@count_by == :violation_day or finding.occurred_on <= day) {
+      @is_current(finding)
+    }
+  }
 
   (
     @visits.filter(visit => @charged(visit.mine_id, visit.day).has(company_id)),
-    @findings.filter(finding => @charged(finding.mine_id, finding.occurred_on).has(company_id)),
+    @findings.filter(finding => @is_evidence_for(finding, company_id)),
   )
 }
 

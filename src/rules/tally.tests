@@ -4,9 +4,10 @@ fn june(day: Int) -> Date { Date.of(2026, 6, day) else panic("June has that day"
 
 // Company 10 is a joint venture of 20 and 30, which both belong to 40. On the 15th it sells its
 // mine to 20. The window is the 5th to the 25th.
-fn facts(cited_on: [Int], steps: [AppealStep] = []) -> Facts {
+fn facts(cited_on: [Int], steps: [AppealStep] = [], count_by: CountBy = :violation_day) -> Facts {
   Facts {
     window: Window { first_day: june(5), last_day: june(25) },
+    count_by,
     control: Control(
       [
         OperatorRecord { id: 1, mine_id: 1, operator_id: 10, since: june(1) },
@@ -39,6 +40,24 @@ test "only final citations from inside the window count" {
   appeal = AppealStep { id: 99, citation_id: 6, action: :filed, day: june(7), reason: "" }
   expect facts(cited_on: [4, 5, 6, 25, 26], steps: [appeal]).tally().standing(40)
     == Standing { company_id: 40, violations: 1, under_appeal: 1, hours: 7.5 }
+}
+
+test "by the final day, a citation from before the window counts if it became final in it" {
+  // An unappealed citation is final three days after it occurs.
+  by_final_day = facts(cited_on: [1, 2, 22, 23], count_by: :final_day)
+  expect by_final_day.tally().standing(40)
+    == Standing { company_id: 40, violations: 2, under_appeal: 0, hours: 5 }
+  expect by_final_day.charged_to(40).1.map(finding => finding.id) == [2, 22, 23]
+}
+
+test "by the final day, an old appeal stays with the seller, whether it's open or lost" {
+  steps = [
+    AppealStep { id: 97, citation_id: 1, action: :filed, day: june(2), reason: "" },
+    AppealStep { id: 98, citation_id: 2, action: :filed, day: june(2), reason: "" },
+    AppealStep { id: 99, citation_id: 2, action: :upheld, day: june(25), reason: "" },
+  ]
+  expect facts(cited_on: [1, 2], steps: steps, count_by: :final_day).tally().standing(10)
+    == Standing { company_id: 10, violations: 1, under_appeal: 1, hours: 0 }
 }
 
 test "the repeat offenders are listed with the most violations first" {

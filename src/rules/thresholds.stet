@@ -15,6 +15,10 @@ pub type AppealDays = Int where 0 <= it <= 36_525
 
 pub type MinViolations = Int where it >= 1
 
+// Which day of a violation has to be in the window: the one on which it last became final, or the
+// one on which it occurred.
+pub type CountBy = final_day | violation_day
+
 pub data Policy is Json, Row {
   id: Int,
   since: Date,
