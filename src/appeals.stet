@@ -1,6 +1,7 @@
 // Appeals officers record appeals, and uphold or cancel the citations.
 import error
 import json { Json }
+import time { Date }
 import server/db { Tx }
 import server/http { Created }
 import server/row
@@ -8,7 +9,7 @@ import server/verbs { Verbs }
 import ./access { Router, Writer }
 import ./citations
 import ./fields { Added, Day, Prose }
-import ./ledger { Viewpoint }
+import ./ledger { Kind, Viewpoint }
 import ./records
 import ./rules/finality { Action, AppealStep }
 
@@ -21,6 +22,33 @@ pub fn steps_of(edit tx: Tx, view: Viewpoint, citation_ids: [Int]) -> Map<Int, L
     where citation_id = any({citation_ids}) and day <= {view.on} order by id
     """)
   steps.group_by(step => step.citation_id)
+}
+
+// Every citation that's under appeal on the viewpoint's day, or has had a step since `first_day`.
+// This may find too many. With no `only_mines`, it looks at every mine.
+pub fn unsettled_before(
+  edit tx: Tx,
+  view: Viewpoint,
+  first_day: Date,
+  only_mines: [Int]?,
+) -> List<Int> {
+  var steps = records.appeal_steps_with_withdrawn(view)
+  if only_mines is some(mine_ids) {
+    steps = steps.where(
+      "citation_id in (select citation.id from {records.citations(view)} where citation.mine_id = any({mine_ids}))"
+    )
+  }
+
+  // Filings and rulings alternate, so an open appeal has an odd number of steps, unless one was
+  // withdrawn. Asking that of every step there has ever been takes several times as long as this.
+  tx.all<Int>("""
+    select citation_id from {steps} where day <= {view.on}
+    group by citation_id having count(*) % 2 = 1 or max(day) >= {first_day}
+    union
+    select citation_id from {steps} where id in (
+      select entry.withdraws from {ledger.entries(view)}
+      where entry.withdraws is not null and entry.kind = {Kind.appeal_step})
+    """)
 }
 
 fn last_step(edit tx: Tx, view: Viewpoint, citation_id: Int) -> AppealStep? {

@@ -211,5 +211,18 @@ pub Migrations is db.Schema {
       "free_withdrawn_citation_numbers",
       "alter table citation drop constraint citation_number_key",
     ).block_rollback(),
+    // Thresholds that are already on record keep their way of counting. An older build would decide
+    // by that way under any thresholds.
+    db.step(
+      "add_policy_count_by",
+      """
+        alter table policy add column count_by text not null default 'violation_day'
+          check (count_by in ('final_day', 'violation_day'))
+        """,
+    ).block_rollback(),
+    db.step(
+      "index_citation_by_deadline",
+      "create index concurrently if not exists citation_by_deadline on citation (appeal_by)",
+    ),
   ]
 }

@@ -47,6 +47,11 @@ test "a decision and `as_of` read as they did before there was a choice of how t
   after_upgrade(staff => {
     expect_old_replies(staff)
     expect staff.get("/repeat-offenders").int_at("companies.size") == 0
+
+    _ = added(staff.set_policy(min_violations: 1, min_per_100_hours: 0))
+    expect staff.get("/repeat-offenders").json_at("companies")
+      == `[{"company_id":2,"violations":1,"under_appeal":0,"hours":0.00}]`
+    expect_old_replies(staff)
   })
 }
 

@@ -8,6 +8,7 @@ import ./database
 import ./main
 import ./office { Office, added, admin, with_office, withdraw }
 import ./rules/finality { Action }
+import ./rules/thresholds { CountBy }
 
 with scenarios, Keys, keys.KeyChecks = office.fake_keys()
 
@@ -23,6 +24,7 @@ fn offender(staff: Office) -> (Int, Int, Int) {
 test "a decision and its evidence read the same after backdated changes, a restart and a year" {
   with_office(staff => {
     (acme, mine, cited) = offender(staff)
+    _ = added(staff.set_policy(count_by: each(CountBy.all)))
     clean = staff.company("CLEAN")
     id = added(staff.decide())
     paths = [
@@ -69,7 +71,7 @@ test "the decisions on an earlier day leave out those that were made after it" {
 // A parent whose evidence has every kind of record, and a citation of every status. Returns its id.
 fn parent_with_history(staff: Office) -> Int {
   _ = added(staff.set_policy(min_violations: 9))
-  _ = added(staff.set_policy(since: "2027-01-01"))
+  _ = added(staff.set_policy(since: "2027-01-01", count_by: :violation_day))
   (seller, buyer, parent) =
     (staff.company("SELLER"), staff.company("BUYER"), staff.company("PARENT"))
   _ = added(staff.set_parents(seller, [buyer, parent]))

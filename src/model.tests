@@ -10,7 +10,7 @@ import time { Date }
 import server/scenarios { Reply, move_clock }
 import ./office { Office, added, refusal, with_office, withdraw }
 import ./rules/finality { Action, Status }
-import ./rules/thresholds { Hours }
+import ./rules/thresholds { CountBy, Hours }
 
 with scenarios, Keys, keys.KeyChecks = office.fake_keys()
 
@@ -21,6 +21,7 @@ data Thresholds is Json {
   min_violations: Int,
   min_per_100_hours: Int,
   appeal_days: Int,
+  count_by: CountBy,
 }
 
 data Cited { mine: Int, occurred: Int, appeal_by: Int }
@@ -119,6 +120,21 @@ fn Model.status(self, id: Int, cited: Cited, day: Int) -> Status {
   status
 }
 
+// The day of the latest ruling that upheld it or, if there's been none, the day after its deadline.
+fn Model.final_day(self, id: Int, cited: Cited, day: Int) -> Int {
+  @until(day).last_where(noted => noted.event == :step(id, :upheld))?.day else (cited.appeal_by + 1)
+}
+
+// Whether it's a violation in the window that ends on that day.
+fn Model.counts(self, id: Int, cited: Cited, policy: Thresholds, day: Int) -> Bool {
+  counted_from = match policy.count_by {
+    :violation_day => cited.occurred
+    :final_day => @final_day(id, cited, day)
+  }
+
+  @status(id, cited, day) == :final and day < counted_from + policy.window_days
+}
+
 // ## What the server should show
 
 // These are the parts of its replies that are compared. A record is known by its entry's id.
@@ -172,11 +188,11 @@ fn Model.controllers(self, mine: Int, day: Int) -> Controllers? {
 }
 
 // The citations that had been issued by that day, in order of entry.
-fn Model.cases(self, day: Int, is_wanted: fn(Cited) -> Bool) -> List<Case> {
+fn Model.cases(self, day: Int, is_wanted: fn(Int, Cited) -> Bool) -> List<Case> {
   var cases = List<Case>()
   for noted in @history {
     :citation(cited) = noted.event else continue
-    if noted.day > day or not is_wanted(cited) { continue }
+    if noted.day > day or not is_wanted(noted.id, cited) { continue }
 
     fixes = records(@ids_until(day, event => event == :fix(noted.id)))
     cases.push(Case {
@@ -199,6 +215,7 @@ fn Model.evidence(self, company: Int, on: Int) -> Evidence? {
   first_day = on - policy.window_days + 1
 
   var visits = List<Int>(), hours = 0, operators = List<Int>(), parents = List<Int>()
+  var shown_citations = List<Int>(), violations = 0
   for noted in @until(on) {
     (mine, day) = match noted.event {
       :visit(at, _) => (at, noted.day)
@@ -206,7 +223,17 @@ fn Model.evidence(self, company: Int, on: Int) -> Evidence? {
       else => continue
     }
 
-    if day < first_day or not @controls(company, mine, day) { continue }
+    if not @controls(company, mine, day) { continue }
+    if noted.event is :citation(cited) {
+      counts = @counts(noted.id, cited, policy, on)
+      is_pending = policy.count_by == :final_day and @status(noted.id, cited, on) == :under_appeal
+      if not (counts or is_pending or day >= first_day) { continue }
+      shown_citations.push(noted.id)
+      if counts { violations += 1 }
+    } else if day < first_day {
+      continue
+    }
+
     if noted.event is :visit(_, spent) {
       visits.push(noted.id)
       hours += spent
@@ -222,11 +249,7 @@ fn Model.evidence(self, company: Int, on: Int) -> Evidence? {
     }
   }
 
-  citations = @cases(
-    on,
-    cited => cited.occurred >= first_day and @controls(company, cited.mine, cited.occurred),
-  )
-  violations = citations.count(case => case.status == :final)
+  citations = @cases(on, (id, _) => shown_citations.has(id))
   under_appeal = citations.count(case => case.status == :under_appeal)
   Evidence {
     policy: Record { id: policy_id },
@@ -304,6 +327,7 @@ fn Model.set_policy(edit self, staff: Office, edit rng: Rng, day: Int) {
     min_violations: 1 + rng.below(2),
     min_per_100_hours: 5 * rng.below(4),
     appeal_days: rng.below(3),
+    count_by: if rng.below(3) == 0 { :violation_day } else { :final_day },
   }
 
   body = json.encode(NewPolicy { since: march(day), policy: Flat(policy) })
@@ -418,11 +442,11 @@ fn Model.expect_agreement(self, staff: Office, query: Str, day: Int) {
     expect shown<Evidence>(staff, "/companies/{company}/evidence{query}", unless: "no_policy")
       == @evidence(company, day)
     expect shown_cases(staff, "/companies/{company}/hazards{query}")
-      == unfixed(@cases(day, cited => @controls(company, cited.mine, day)))
+      == unfixed(@cases(day, (_, cited) => @controls(company, cited.mine, day)))
   }
 
   for mine in @mines {
-    cases = @cases(day, cited => cited.mine == mine)
+    cases = @cases(day, (_, cited) => cited.mine == mine)
     expect shown_cases(staff, "/mines/{mine}/citations{query}") == cases
     expect shown_cases(staff, "/mines/{mine}/hazards{query}") == unfixed(cases)
     expect shown<Controllers>(staff, "/mines/{mine}/control{query}", unless: "no_operator")

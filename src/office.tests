@@ -9,7 +9,7 @@ import ./access { Role }
 import ./database
 import ./main
 import ./rules/finality { Action }
-import ./rules/thresholds { Hours }
+import ./rules/thresholds { CountBy, Hours }
 
 const admin_token: Str = "the admin's token for tests"
 
@@ -111,15 +111,17 @@ pub fn Office.set_policy(
   min_violations: Int = 2,
   window_days: Int = 365,
   appeal_days: Int = 30,
+  min_per_100_hours: Int = 10,
+  count_by: CountBy? = none,
 ) -> Reply {
-  body = json.object()
+  var body = json.object()
     .put("since", since)
     .put("window_days", window_days)
     .put("min_violations", min_violations)
-    .put("min_per_100_hours", 10)
+    .put("min_per_100_hours", min_per_100_hours)
     .put("appeal_days", appeal_days)
-    .finish()
-  @supervisor.post("/policies", body)
+  if count_by is some(way) { body = body.put("count_by", way) }
+  @supervisor.post("/policies", body.finish())
 }
 
 pub fn Office.visit(self, mine_id: Int, day: Str, hours: Hours = 8) -> Reply {

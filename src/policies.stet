@@ -10,7 +10,7 @@ import ./fields { Added, Day, Paging }
 import ./ledger { Viewpoint }
 import ./records
 import ./rules/dated
-import ./rules/thresholds { AppealDays, MinViolations, Policy, Rate, WindowDays }
+import ./rules/thresholds { AppealDays, CountBy, MinViolations, Policy, Rate, WindowDays }
 
 pub fn add_routes(edit router: Router) {
   router.change("POST /policies", add_policy)
@@ -24,11 +24,12 @@ data NewPolicy is Json {
   min_violations: MinViolations,
   min_per_100_hours: Rate,
   appeal_days: AppealDays,
+  count_by: CountBy = :final_day,
 }
 
 fn add_policy(caller: Writer, edit tx: Tx, new: NewPolicy) -> Created<Added> {
   draft = ledger.begin(edit tx, caller, :policy)
-  NewPolicy { since, window_days, min_violations, min_per_100_hours, appeal_days } = new
+  NewPolicy { since, window_days, min_violations, min_per_100_hours, appeal_days, count_by } = new
   tx.insert(records.new_policy(draft), Policy {
     id: draft.id,
     since,
@@ -36,6 +37,7 @@ fn add_policy(caller: Writer, edit tx: Tx, new: NewPolicy) -> Created<Added> {
     min_violations,
     min_per_100_hours,
     appeal_days,
+    count_by,
   })
 
   Created(Added { id: draft.id })

@@ -118,6 +118,11 @@ pub fn appeal_steps(view: Viewpoint) -> sql.Rows<AppealSteps> {
   unwithdrawn(AppealSteps.rows(), "appeal_step.id", view)
 }
 
+// Only for narrowing a search. Whatever is counted or shown has to come from `appeal_steps`.
+pub fn appeal_steps_with_withdrawn(view: Viewpoint) -> sql.Rows<AppealSteps> {
+  entered(AppealSteps.rows(), view)
+}
+
 pub fn new_appeal_step(draft: Draft) -> Writable<AppealSteps> {
   proved require draft.kind == :appeal_step
 

@@ -22,28 +22,41 @@ pub fn add_routes(edit router: Router) {
   router.query("GET /companies/:id/evidence", evidence)
 }
 
-// What happened at these mines during the policy's window.
-fn facts_at(edit tx: Tx, view: Viewpoint, policy: Policy, mine_ids: [Int]) -> Facts {
+// All that may bear on the policy's window, at these mines or else at every mine.
+fn facts_at(edit tx: Tx, view: Viewpoint, policy: Policy, only_mines: [Int]?) -> Facts {
   window = policy.window_ending(view.on)
+  Window { first_day, last_day } = window
+  mine_ids: [Int] = only_mines else tx.all<Int>("select id from {records.mines(view)}")
   visits = tx.all<Visit>("""
     select * from {records.visits(view)}
-    where mine_id = any({mine_ids}) and day between {window.first_day} and {window.last_day}
+    where mine_id = any({mine_ids}) and day between {first_day} and {last_day}
     order by id
     """)
-  findings = tx.all<Finding>("""
+  var findings = tx.all<Finding>("""
     select id, mine_id, occurred_on, appeal_by from {citations.issued(view)}
-    where mine_id = any({mine_ids}) and occurred_on between {window.first_day} and {window.last_day}
+    where mine_id = any({mine_ids}) and occurred_on between {first_day} and {last_day}
     """)
+
+  // An earlier citation may have become final in the window, or still be under appeal.
+  if policy.count_by == :final_day {
+    earlier = citations.issued(view).where("occurred_on < {first_day}")
+    appealed = appeals.unsettled_before(edit tx, view, first_day, only_mines)
+    findings += tx.all<Finding>("""
+      select id, mine_id, occurred_on, appeal_by from {earlier}
+      where mine_id = any({mine_ids}) and appeal_by >= {first_day}::date - 1 and appeal_by < {last_day}
+      union
+      select id, mine_id, occurred_on, appeal_by from {earlier} where id = any({appealed})
+      """)
+  }
 
   steps = appeals.steps_of(edit tx, view, findings.map(finding => finding.id))
   control = ownership.control_of(edit tx, view, mine_ids)
-  Facts { window, count_by: :violation_day, control, visits, findings, steps }
+  Facts { window, count_by: policy.count_by, control, visits, findings, steps }
 }
 
 // Every company's figures.
 pub fn tally_all(edit tx: Tx, view: Viewpoint, policy: Policy) -> Tally {
-  mine_ids = tx.all<Int>("select id from {records.mines(view)}")
-  facts_at(edit tx, view, policy, mine_ids).tally()
+  facts_at(edit tx, view, policy, only_mines: none).tally()
 }
 
 // The companies that are due for closer inspection.

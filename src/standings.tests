@@ -12,7 +12,7 @@ fn listed(staff: Office, query: Str = "") -> List<Int> {
 test "repeat status follows appeals, hours and the rolling window" {
   with_office(staff => {
     expect refusal(staff.get("/repeat-offenders")) == "409 no_policy"
-    _ = added(staff.set_policy())
+    _ = added(staff.set_policy(count_by: :violation_day))
     acme = staff.company("ACME")
     mine = staff.mine("PIT", acme)
     (first, _) = (staff.violation(mine, "2026-02-01"), staff.violation(mine, "2026-06-01"))

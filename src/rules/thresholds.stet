@@ -18,15 +18,22 @@ pub type MinViolations = Int where it >= 1
 // Which day of a violation has to be in the window: the one on which it last became final, or the
 // one on which it occurred.
 pub type CountBy = final_day | violation_day
+pub CountBy is Json
+pub CountBy is Row
 
-pub data Policy is Json, Row {
+pub data Policy is Row {
   id: Int,
   since: Date,
   window_days: WindowDays,
   min_violations: MinViolations,
   min_per_100_hours: Rate,
   appeal_days: AppealDays,
+  count_by: CountBy = :violation_day,
 }
+
+// Replies leave out `violation_day`, so that evidence from before there was a choice gains no
+// field.
+pub Policy is Json { omits_defaults = true }
 
 pub Policy is Dated {
   fn starts_on(self) -> Date { @since }
