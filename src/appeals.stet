@@ -24,23 +24,24 @@ pub fn steps_of(edit tx: Tx, view: Viewpoint, citation_ids: [Int]) -> Map<Int, L
   steps.group_by(step => step.citation_id)
 }
 
-// Every citation that's under appeal on the viewpoint's day, or has had a step since `first_day`.
-// This may find too many. With no `only_mines`, it looks at every mine.
+// The citations at these mines that are under appeal on the viewpoint's day, or have had a step
+// since `first_day`. This may find too many, and at other mines too.
 pub fn unsettled_before(
   edit tx: Tx,
   view: Viewpoint,
   first_day: Date,
-  only_mines: [Int]?,
+  mine_ids: [Int],
 ) -> List<Int> {
+  // For more mines than this, finding their steps takes longer than going through everyone's.
   var steps = records.appeal_steps_with_withdrawn(view)
-  if only_mines is some(mine_ids) {
+  if mine_ids.size <= 100 {
     steps = steps.where(
       "citation_id in (select citation.id from {records.citations(view)} where citation.mine_id = any({mine_ids}))"
     )
   }
 
   // Filings and rulings alternate, so an open appeal has an odd number of steps, unless one was
-  // withdrawn. Asking that of every step there has ever been takes several times as long as this.
+  // withdrawn. It's several times quicker to add those citations than to leave out those steps.
   tx.all<Int>("""
     select citation_id from {steps} where day <= {view.on}
     group by citation_id having count(*) % 2 = 1 or max(day) >= {first_day}

@@ -22,11 +22,16 @@ pub fn add_routes(edit router: Router) {
   router.query("GET /companies/:id/evidence", evidence)
 }
 
-// All that may bear on the policy's window, at these mines or else at every mine.
-fn facts_at(edit tx: Tx, view: Viewpoint, policy: Policy, only_mines: [Int]?) -> Facts {
+// All at these mines that may bear on the policy's window.
+fn facts_at(edit tx: Tx, view: Viewpoint, policy: Policy, mine_ids: [Int]) -> Facts {
+  // After a few runs Postgres would keep one plan for any list of mines, which goes through all
+  // their years of citations. It would also spend longer compiling a statement than running it.
+  _ = tx.one<Text>(
+    "select set_config('plan_cache_mode', 'force_custom_plan', true) || set_config('jit', 'off', true)"
+  )
+
   window = policy.window_ending(view.on)
   Window { first_day, last_day } = window
-  mine_ids: [Int] = only_mines else tx.all<Int>("select id from {records.mines(view)}")
   visits = tx.all<Visit>("""
     select * from {records.visits(view)}
     where mine_id = any({mine_ids}) and day between {first_day} and {last_day}
@@ -37,13 +42,15 @@ fn facts_at(edit tx: Tx, view: Viewpoint, policy: Policy, only_mines: [Int]?) ->
     where mine_id = any({mine_ids}) and occurred_on between {first_day} and {last_day}
     """)
 
-  // An earlier citation may have become final in the window, or still be under appeal.
+  // An earlier citation may have become final in the window, or still be under appeal. With `or`
+  // in place of `union`, Postgres may go through every earlier citation.
   if policy.count_by == :final_day {
-    earlier = citations.issued(view).where("occurred_on < {first_day}")
-    appealed = appeals.unsettled_before(edit tx, view, first_day, only_mines)
+    earlier =
+      citations.issued(view).where("mine_id = any({mine_ids}) and occurred_on < {first_day}")
+    appealed = appeals.unsettled_before(edit tx, view, first_day, mine_ids)
     findings += tx.all<Finding>("""
       select id, mine_id, occurred_on, appeal_by from {earlier}
-      where mine_id = any({mine_ids}) and appeal_by >= {first_day}::date - 1 and appeal_by < {last_day}
+      where appeal_by >= {first_day}::date - 1 and appeal_by < {last_day}
       union
       select id, mine_id, occurred_on, appeal_by from {earlier} where id = any({appealed})
       """)
@@ -56,7 +63,8 @@ fn facts_at(edit tx: Tx, view: Viewpoint, policy: Policy, only_mines: [Int]?) ->
 
 // Every company's figures.
 pub fn tally_all(edit tx: Tx, view: Viewpoint, policy: Policy) -> Tally {
-  facts_at(edit tx, view, policy, only_mines: none).tally()
+  mine_ids = tx.all<Int>("select id from {records.mines(view)}")
+  facts_at(edit tx, view, policy, mine_ids).tally()
 }
 
 // The companies that are due for closer inspection.

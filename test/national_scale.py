@@ -10,11 +10,15 @@ from concurrent.futures import ThreadPoolExecutor
 
 COMPANIES, MINES, VISITS = 5_000, 15_000, 200_000
 WITHDRAWN = 40_000
+OLD = 3_000  # of each of five kinds
 ADMIN_TOKEN = "the-admin-token-for-this-script"
 
 # Each kind of record has its own million ids. The companies make a tree under company 1, in which
 # most have two parents. Each visit has a citation, and every fifth of those is under appeal. The
 # visits from id 7e6 on came from a faulty import, and are withdrawn.
+#
+# The citations from id 9e6 on are from before the window. By id % 5, they were 0: never appealed,
+# 1: upheld long ago, 2: upheld lately, 3: ruled on by a mistake that's withdrawn, or 4: not ruled on.
 RECORDS = f"""
 insert into company select n, 'C' || n, 'Company ' || n from generate_series(1, {COMPANIES}) n;
 insert into mine select 1e6 + n, 'M' || n, 'Mine ' || n from generate_series(1, {MINES}) n;
@@ -29,6 +33,13 @@ insert into citation select id + 1e6, 'V' || id, id, mine_id, 'Loose roof', day,
 insert into appeal_step select id + 1e6, id, 'filed', issued_on, 'Disputed' from citation where id % 5 = 0;
 insert into visit select 7e6 + n, 1e6 + 1 + n % {MINES}, current_date - n % 1000, 80
   from generate_series(1, {WITHDRAWN}) n;
+insert into citation select 9e6 + n, 'OLD' || n, 4e6 + 1, 1e6 + 1 + n % {MINES}, 'Dust', day, day, day + 30
+  from (select n, current_date - 500 - n % 1500 as day from generate_series(1, 5 * {OLD}) n) old;
+insert into appeal_step select id + 1e6, id, 'filed', issued_on, 'Disputed' from citation
+  where id > 9e6 and id % 5 > 0;
+insert into appeal_step select id + 2e6, id, 'upheld',
+  case when id % 5 = 2 then current_date - 10 else issued_on + 60 end, 'Proved' from citation
+  where id > 9e6 and id % 5 in (1, 2, 3);
 """
 KINDS = {"company": "company", "mine": "mine", "parent_record": "parents", "operator_record": "operator",
          "visit": "visit", "citation": "citation", "appeal_step": "appeal_step"}
@@ -45,8 +56,14 @@ def load_records():
             analyze public.{table};"""
     script += """
         insert into entry select id + 1e6, 'visit', 1, now(), current_date, id, 'Faulty' from visit where id > 7e6;
+        insert into entry select id + 1e6, 'appeal_step', 1, now(), current_date, id, 'Wrong case' from appeal_step
+          where action = 'upheld' and id % 5 = 3;
         analyze entry;
         update ledger set last_id = (select max(id) from entry);"""
+    run_sql(script)
+
+
+def run_sql(script):
     subprocess.run(["psql", "-q", "-v", "ON_ERROR_STOP=1", os.environ["DATABASE_URL"]],
                    input=script, text=True, check=True)
 
@@ -80,15 +97,22 @@ def hire(role):
     return call(ADMIN_TOKEN, f"/accounts/{account['id']}/token", {})["token"]
 
 
-def check():
-    wait_until_serving()
-    load_records()
-    inspector, registrar, supervisor = hire("inspector"), hire("registrar"), hire("supervisor")
+def set_policy(supervisor, count_by):
     call(supervisor, "/policies", {"since": "2020-01-01", "window_days": 365, "min_violations": 10,
-                                   "min_per_100_hours": 9.5, "appeal_days": 30})
+                                   "min_per_100_hours": 9.5, "appeal_days": 30, "count_by": count_by})
+
+
+def check():
+    inspector, registrar, supervisor = hire("inspector"), hire("registrar"), hire("supervisor")
 
     # Company 1 is above every mine by many paths, and still has each citation once.
     top = {"company_id": 1, "violations": VISITS * 4 // 5, "under_appeal": VISITS // 5, "hours": VISITS * 8}
+    set_policy(supervisor, "violation_day")
+    assert timed(inspector, "/repeat-offenders")["companies"][0] == top
+
+    top["violations"] += OLD
+    top["under_appeal"] += 2 * OLD
+    set_policy(supervisor, "final_day")
     assert timed(inspector, "/repeat-offenders")["companies"][0] == top
 
     # Inspectors go on entering visits while the decision is made.
@@ -108,17 +132,30 @@ def check():
 
     evidence = timed(inspector, f"/decisions/{decision}/evidence/1")
     assert evidence["standing"] == top
-    assert len(evidence["citations"]) == len(evidence["visits"]) == VISITS
+    assert len(evidence["citations"]) == VISITS + 3 * OLD and len(evidence["visits"]) == VISITS
+
+    # One citation is withdrawn and entered again. The decision's figures still match its evidence.
+    mistake = call(inspector, "/citations/5000001")
+    timed(hire("appeals_officer"), "/entries/5000001/withdrawal", {"reason": "Wrong mine"})
+    timed(inspector, "/visits/4000002/citations", {"number": mistake["number"], "description": "Loose roof"})
+    call(inspector, f"/decisions/{decision}/evidence/{mistake['charged_to']['operator_id']}")
 
 
-# Postgres gets the least working memory that it allows. So a statement that's only fast while its
-# rows fit in that fails here, and not after years of records.
-url = os.environ["DATABASE_URL"]
-url += ("&" if "?" in url else "?") + "options=-c%20work_mem%3D64kB"
-server = subprocess.Popen([os.environ["PROGRAM"]],
-                          env={**os.environ, "ADMIN_TOKEN": ADMIN_TOKEN, "DATABASE_URL": url})
-try:
-    check()
-finally:
-    server.terminate()
-    server.wait()
+def with_server(scene):
+    # Postgres gets the least working memory that it allows. So a statement that's only fast while its
+    # rows fit in that fails here, and not after years of records.
+    url = os.environ["DATABASE_URL"]
+    url += ("&" if "?" in url else "?") + "options=-c%20work_mem%3D64kB"
+    server = subprocess.Popen([os.environ["PROGRAM"]],
+                              env={**os.environ, "ADMIN_TOKEN": ADMIN_TOKEN, "DATABASE_URL": url})
+    try:
+        wait_until_serving()
+        load_records()
+        scene()
+    finally:
+        server.terminate()
+        server.wait()
+
+
+if __name__ == "__main__":
+    with_server(check)
