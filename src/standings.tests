@@ -1,6 +1,8 @@
 import keys
 import server/scenarios
-import ./office { Office, added, refusal, with_office }
+import ./office { Office, added, refusal, with_office, withdraw }
+import ./rules/finality { Action }
+import ./rules/thresholds { CountBy }
 
 with scenarios, Keys, keys.KeyChecks = office.fake_keys()
 
@@ -58,5 +60,150 @@ test "passing a mine between subsidiaries doesn't hide the parent's record, or d
     expect found.operator_records.map(record => record.operator_id) == [second, first]
     expect found.parent_records.map(record => record.id) == owned
     expect staff.get("/companies/{second}/evidence").int_at("standing.violations") == 1
+  })
+}
+
+// ## Counting by the final day
+
+// The company has run the mine since 2020. Its one citation is from an 8-hour visit on 2023-01-10,
+// and can be appealed until 2023-02-09.
+data Cited { company: Int, mine: Int, citation: Int }
+
+fn cite_once(staff: Office, count_by: CountBy? = none) -> Cited {
+  _ = added(staff.set_policy(min_violations: 1, min_per_100_hours: 0, count_by: count_by))
+  company = staff.company("A")
+  mine = staff.mine("M", company)
+  Cited { company, mine, citation: staff.violation(mine, "2023-01-10") }
+}
+
+fn lose_slow_appeal(staff: Office, cited: Cited) {
+  _ = added(staff.appeal(cited.citation, :filed, "2023-01-20"))
+  _ = added(staff.appeal(cited.citation, :upheld, "2024-03-01"))
+}
+
+fn evidence_on(staff: Office, company: Int, day: Str) -> Evidence {
+  json.decode<Evidence>(staff.get("/companies/{company}/evidence?on={day}").body)
+}
+
+// The company's violations, and its citations under appeal.
+fn figures(staff: Office, company: Int, day: Str) -> (Int, Int) {
+  standing = evidence_on(staff, company, day).standing
+  (standing.violations, standing.under_appeal)
+}
+
+test "an unappealed citation counts for one window from the day after its deadline" {
+  with_office(staff => {
+    company = cite_once(staff).company
+    expect figures(staff, company, "2023-02-09") == (0, 0)
+    expect figures(staff, company, "2023-02-10") == (1, 0)
+
+    expect listed(staff, "?on=2024-02-09") == [company]
+    last = evidence_on(staff, company, "2024-02-09")
+    expect last.standing
+      == Standing { company_id: company, violations: 1, under_appeal: 0, hours: 0 }
+    expect last.citations.size == 1 and last.visits.is_empty()
+
+    expect figures(staff, company, "2024-02-10") == (0, 0)
+    expect evidence_on(staff, company, "2024-02-10").citations.is_empty()
+  })
+}
+
+test "a day is counted in the way of the thresholds that are in force on it" {
+  with_office(staff => {
+    company = cite_once(staff, :violation_day).company
+    _ = added(staff.set_policy(since: "2024-01-11"))
+    expect figures(staff, company, "2024-01-09") == (1, 0)
+    expect figures(staff, company, "2024-01-10") == (0, 0)
+    expect figures(staff, company, "2024-01-11") == (1, 0)
+  })
+}
+
+test "a slow appeal counts for one window from its ruling, and escapes only by the violation's day" {
+  with_office(staff => {
+    count_by = each(CountBy.all)
+    cited = cite_once(staff, count_by)
+    lose_slow_appeal(staff, cited)
+
+    for (day, by_final_day) in [
+      ("2024-02-29", (0, 1)),
+      ("2024-03-01", (1, 0)),
+      ("2025-02-28", (1, 0)),
+      ("2025-03-01", (0, 0)),
+    ] {
+      expected = if count_by == :final_day { by_final_day } else { (0, 0) }
+      expect figures(staff, cited.company, day) == expected
+      expect evidence_on(staff, cited.company, day).citations.size == expected.0 + expected.1
+    }
+  })
+}
+
+test "a violation stays with those who were over the mine, though it's sold during the appeal" {
+  with_office(staff => {
+    cited = cite_once(staff)
+    lose_slow_appeal(staff, cited)
+    (parent, next_parent, buyer) = (staff.company("P"), staff.company("Q"), staff.company("B"))
+    owned = added(staff.set_parents(cited.company, [parent]))
+    _ = added(staff.set_parents(cited.company, [next_parent], "2023-06-01"))
+    _ = added(staff.sell(cited.mine, buyer, "2023-09-01"))
+
+    expect json.decode<Watchlist>(staff.get("/repeat-offenders?on=2024-03-01").body).companies
+      == [cited.company, parent].map(company_id => Standing {
+        company_id,
+        violations: 1,
+        under_appeal: 0,
+        hours: 0,
+      })
+
+    found = evidence_on(staff, parent, "2024-03-01")
+    expect found.operator_records.map(record => record.operator_id) == [cited.company]
+    expect found.parent_records.map(record => record.id) == [owned]
+    expect figures(staff, buyer, "2024-03-01") == (0, 0)
+    expect staff.get("/companies/{buyer}/hazards?on=2024-03-01").int_at("items.0.id")
+      == cited.citation
+  })
+}
+
+test "a ruling that's appealed stops counting, and a second that upholds it starts a new window" {
+  with_office(staff => {
+    cited = cite_once(staff)
+    lose_slow_appeal(staff, cited)
+    ruling = each(Action.upheld, :cancelled)
+    _ = added(staff.appeal(cited.citation, :filed, "2024-04-01"))
+    _ = added(staff.appeal(cited.citation, ruling, "2025-06-01"))
+
+    after_ruling = (if ruling == :upheld { 1 } else { 0 }, 0)
+    for (day, expected) in [
+      ("2024-03-31", (1, 0)),
+      ("2024-04-01", (0, 1)),
+      ("2025-05-31", (0, 1)),
+      ("2025-06-01", after_ruling),
+      ("2026-05-31", after_ruling),
+      ("2026-06-01", (0, 0)),
+    ] {
+      expect figures(staff, cited.company, day) == expected
+    }
+  })
+}
+
+test "withdrawing a ruling from long ago leaves its citation under appeal" {
+  with_office(staff => {
+    cited = cite_once(staff)
+    _ = added(staff.appeal(cited.citation, :filed, "2023-01-20"))
+    ruling = added(staff.appeal(cited.citation, :upheld, "2023-03-01"))
+    expect figures(staff, cited.company, "2027-03-01") == (0, 0)
+    _ = added(withdraw(staff.officer, ruling))
+    expect figures(staff, cited.company, "2027-03-01") == (0, 1)
+  })
+}
+
+test "by the violation's day, no unappealed citation counts once the time to appeal fills the window" {
+  with_office(staff => {
+    (count_by, appeal_days) = (each(CountBy.all), each(3, 4, 9))
+    _ = added(staff.set_policy(window_days: 5, appeal_days: appeal_days, count_by: count_by))
+    company = staff.company("A")
+    _ = staff.violation(staff.mine("M", company), "2026-06-10")
+
+    days_counted = List.filled_by(20, at => figures(staff, company, "2026-06-{10 + at}").0).sum()
+    expect days_counted == if count_by == :final_day { 5 } else if appeal_days == 3 { 1 } else { 0 }
   })
 }
