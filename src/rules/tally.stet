@@ -176,6 +176,39 @@ pub fn Facts.tally(self) -> Tally {
   }
 }
 
+// Stalling gains nothing. From its last ruling, a lost appeal counts for one whole window, whenever
+// the violation occurred and whatever steps came before.
+pub proof fn a_lost_appeal_counts_for_a_whole_window(
+  facts: Facts,
+  policy: Policy,
+  finding: Finding,
+  steps: List<AppealStep>,
+  ruling: AppealStep,
+  company_id: Int,
+) {
+  require facts.count_by == :final_day, facts.window == policy.window_ending(facts.window.last_day)
+  require facts.findings.has(finding), facts.steps.get(finding.id) == steps
+  require facts.control.companies_over(finding.mine_id, finding.occurred_on).has(company_id)
+  require steps.has(ruling), ruling.action == :upheld, ruling.day <= facts.window.last_day
+  require every step in steps {
+    step == ruling or (step.day <= ruling.day and step.id < ruling.id)
+  }
+
+  spec days_since = time.days_between(ruling.day, facts.window.last_day)
+  spec violations = facts.tally().standing(company_id).violations
+  claim if days_since < policy.window_days { violations >= 1 }
+  claim if facts.findings == [finding] {
+    violations == if days_since < policy.window_days { 1 } else { 0 }
+  }
+
+  prove finality.final_since(finding.appeal_by, steps, facts.window.last_day) == ruling.day
+  prove facts.final_since(finding) == ruling.day
+  prove facts.status_of(finding) == :final
+  prove facts.window.has(ruling.day) == (days_since < policy.window_days)
+  prove facts.is_current(finding) == (days_since < policy.window_days)
+  prove facts.answering_for(finding).has(company_id) == (days_since < policy.window_days)
+}
+
 pub fn Tally.standing(self, company_id: Int) -> Standing {
   claim result.company_id == company_id
 
@@ -188,6 +221,9 @@ pub fn Tally.standing(self, company_id: Int) -> Standing {
 }
 
 fn Facts.is_evidence_for(self, finding: Finding, company_id: Int) -> Bool {
+  claim (result and @is_current(finding)) == @answering_for(finding).has(company_id)
+  claim if result and @status_of(finding) == :under_appeal { @is_current(finding) }
+
   (@window.has(finding.occurred_on) or @is_current(finding))
     and @control.companies_over(finding.mine_id, finding.occurred_on).has(company_id)
 }
@@ -222,10 +258,29 @@ pub fn Facts.charged_to(self, company_id: Int) -> (List<Visit>, List<Finding>) {
     }
   }
 
+  proof evidence_adds_up(self, @findings, company_id)
+
   (
     @visits.filter(visit => @charged(visit.mine_id, visit.day).has(company_id)),
     @findings.filter(finding => @is_evidence_for(finding, company_id)),
   )
+}
+
+// Picking a company's evidence leaves out no citation that's in its figures.
+proof fn evidence_adds_up(facts: Facts, findings: [Finding], company_id: Int) {
+  spec shown = findings.filter(finding => facts.is_evidence_for(finding, company_id))
+  claim shown.count(finding => facts.status_of(finding) == :final and facts.is_current(finding))
+    == findings.count(
+      finding => facts.status_of(finding) == :final and facts.answering_for(finding).has(company_id)
+    )
+  claim shown.count(finding => facts.status_of(finding) == :under_appeal) == findings.count(
+    finding => facts.status_of(finding) == :under_appeal
+      and facts.answering_for(finding).has(company_id)
+  )
+
+  if findings.size > 0 {
+    evidence_adds_up(facts, findings[..findings.size - 1], company_id)
+  }
 }
 
 pub fn Standing.meets(self, policy: Policy) -> Bool {
