@@ -2,7 +2,7 @@
 
 An HTTP service for a mines inspectorate. It charges each violation to whoever controlled the mine that day, lists the companies that meet the inspectorate's thresholds for closer inspection, and rebuilds the evidence for any earlier decision.
 
-Every record is a numbered entry in a ledger in Postgres, and is never changed. Repeat status is worked out from the entries each time that it's asked for. NOTES.md has the rules, and the questions that are open.
+Every record is a numbered entry in a ledger in Postgres, and is never changed. Repeat status is worked out from the entries each time that it's asked for. NOTES.md has the rules, and the questions that the owner has settled.
 
 ## Running it
 
@@ -12,6 +12,8 @@ It needs Postgres 14 or later. `stet build` writes tmp/main, and the second line
     kit/bin/with-database tmp/main
 
 In production, set `DATABASE_URL` and run the program itself. `TIME_ZONE`, such as `Australia/Perth`, decides which day is today, and is UTC by default. `HOST`, `PORT` and `HOSTS` say where it listens, and which names it answers to.
+
+To upgrade from a release without `count_by`, stop that one first. It would go on counting withdrawn citations, and in the old way, so it won't start on an upgraded database.
 
 With the same `ADMIN_TOKEN`, this enters a violation on an empty database, sells the mine, and shows that the seller is listed while the buyer has the hazard:
 
@@ -53,9 +55,12 @@ Every request needs a bearer token. A write answers 201 with its entry's `id`, a
 | | `/visits/:id/citations` | `number`, `description`, and `occurred_on` if that was before the visit |
 | | `/citations/:id/fix` | `day` |
 | `appeals_officer` | `/citations/:id/appeal` | `action` (`filed`, `upheld` or `cancelled`), `day`, `reason` |
-| `supervisor` | `/policies` | `since`, `window_days`, `min_violations`, `min_per_100_hours`, `appeal_days` |
+| | `/entries/:id/withdrawal`, for a mistaken citation | `reason` |
+| `supervisor` | `/policies` | `since`, `window_days`, `min_violations`, `min_per_100_hours`, `appeal_days`, and optionally `count_by` |
 | | `/decisions`, which adopts today's list | `reason` |
-| The role that made it | `/entries/:id/withdrawal`, for a mistake | `reason` |
+| The role that made it | `/entries/:id/withdrawal`, for any other mistake | `reason` |
+
+A citation's appeal steps and its fix have to be withdrawn before it can be, or the answer is 409 `citation_in_use`. Its number is then free for a new citation.
 
 An `admin` adds staff with `POST /accounts` (`name`, `role`), lists them with `GET /accounts`, and hands out or revokes a token with `POST` or `DELETE /accounts/:id/token`. The first admin's only token is `ADMIN_TOKEN`, so to end that one, change the setting and restart.
 
@@ -75,32 +80,49 @@ An `admin` adds staff with `POST /accounts` (`name`, `role`), lists them with `G
 
 These take `?on=2026-05-31` for how things stood on an earlier day, and `?as_of=7` to leave out all that was entered after entry 7. So `as_of` with a ruling's id shows what was on record when it was made. NOTES.md names the few that `on` doesn't affect. Lists that have `items` come in pages of up to 100: pass a page's `next` as `?after=`.
 
+## Which day a violation counts from
+
+The thresholds in force on the day that's asked about say, in `count_by`, which day of a violation has to be in the window. Either way, it's charged to those who were over the mine when it occurred, and hours go by the days of the visits.
+
+- **`final_day`,** the default, is the day of the latest ruling that upheld it or, if it hasn't been appealed, the day after its deadline. So a lost appeal counts for one whole window, however long it took. `under_appeal` has every open appeal, however old. A company's evidence shows its citations that count, are under appeal, or occurred in the window.
+- **`violation_day`** is the day that it occurred. This has a cost: a slow appeal escapes, since it's upheld after that day has left the window. So does every unappealed citation, once `appeal_days` reaches `window_days` minus one. Such thresholds are still accepted.
+
+Thresholds from before there was a choice keep `violation_day`, so to change over, a supervisor posts them again. Replies show `count_by` only when it's `final_day`.
+
 ## What's proved, and what's tested
 
 Proved, of the calculations in src/rules, for whatever records they're given:
 - **Control.** A mine's operator on a day, and a company's parents, come from the latest record to have started by then. The companies over a mine are its operator and every parent above it that day, each once, and no others. A company that would own itself on any day is found, and no other.
 - **Sales.** A citation is charged to the companies that were over its mine on the day of the violation. No sale that takes effect after that day, of the mine or of a company above it, changes who those are.
 - **Hazards.** An unfixed hazard is held by the companies over its mine on the day that's asked about, so it passes to a buyer. Only a fix leaves it with nobody.
-- **Appeals.** A citation is final just when its last appeal step upheld it, or it has had none and the time to appeal is over. Once it's appealed, only a ruling against the company makes it final. A step is accepted just when filings and rulings still alternate in order of date, and it then decides the citation's status.
-- **Figures.** A company's violations are exactly the final citations in the window from mines that it was over at the time, each counted once. Its citations under appeal, and the visits that give its hours, are chosen in the same way.
+- **Appeals.** A citation is final just when its last appeal step upheld it, or it has had none and the time to appeal is over. Once it's appealed, only a ruling against the company makes it final. A step is accepted just when filings and rulings still alternate in order of date, and it then decides the citation's status. A final citation's final day is that of its last ruling or, if it has had no appeal, the day after its deadline.
+- **Figures.** A company's violations are exactly the final citations whose day, by `count_by`, is in the window, from mines that it was over when they occurred, each counted once. Its citations under appeal are all those from such mines under `final_day`, and just those that occurred in the window under `violation_day`. Its hours are those of the visits in the window to mines that it was then over.
+- **Slow appeals.** Under `final_day`, a citation whose last appeal step upheld it counts from that day for exactly `window_days`, whenever it occurred.
 - **The list.** A company is listed exactly when it has at least `min_violations`, and at least `min_per_100_hours` for every 100 hours. Nothing is rounded. Each is listed once, with the most violations first, and ties go by id.
-- **Evidence.** The visits and citations that are picked for a company's evidence are just those charged to it, and add up to its figures. The records of control that are picked are just those that say who was over each of those mines on the day.
+- **Evidence.** The visits and citations that are picked for a company's evidence are just those charged to it that are in its figures or happened in the window, and they add up to its figures. The records of control that are picked are just those that say who was over each of those mines on the day.
 
-It's also proved that the tables of visits and citations are only opened for writing to an inspector, those of control to a registrar, and that of appeals to an appeals officer. Each other table of records needs the role that src/ledger.stet gives it. That a withdrawal needs the same role as its entry is only tested.
+It's also proved that the tables of visits and citations are only opened for writing to an inspector, those of control to a registrar, and that of appeals to an appeals officer. Each other table of records needs the role that src/ledger.stet gives it. The ledger only lets an appeals officer withdraw a citation, and any other entry only the role that makes that kind. That the route hands it the right entry is only tested.
 
 The proofs say nothing of a call that panics or never ends, and they stop at the SQL. So these are only tested, by examples and against a plain model, which compares the records in each reply over random histories of sales, policies, appeals and withdrawals:
-- The routes hand those calculations the right records and days, and act on their answers. That includes finding a citation's fix, and leaving fixed hazards out of the lists.
-- A withdrawal takes effect, unless it would leave a visit or a violation with no operator, a loop of owners or a gap in an appeal.
-- `as_of` and a decision's evidence never change, whatever is entered or withdrawn afterward. One decision's evidence is also compared with what the first release gave, in src/golden.
+- The routes hand those calculations the right records and days, and act on their answers. That includes finding the older citations that are still under appeal or became final in the window, finding a citation's fix, and leaving fixed hazards out of the lists.
+- A withdrawal takes effect, unless it would leave a visit or a violation with no operator, a loop of owners, a gap in an appeal, or an appeal step or a fix with no citation.
+- `as_of` and a decision's evidence never change, whatever is entered or withdrawn afterward. Some replies are also compared with what earlier releases gave, in src/golden.
 
-Examples alone test the roles for the other kinds of record, signing in, the end of a token, pages, writes that race, lost replies and crashes.
+Examples alone test the roles for the other kinds of record, signing in, the end of a token, that no two standing citations share a number, pages, writes that race, lost replies and crashes.
 
 Checked at run time:
 - The database refuses to update or delete a record. It doesn't stop another program from adding a row under an earlier entry's number, which can change a decision's evidence.
 - A decision stores every company's figures. Each time that a company's evidence is rebuilt, its figures and whether it's listed are compared with those, and a mismatch gets a 500. That doesn't notice a change to the records shown that leaves the figures alone. A decision that the first release made has figures only for the companies that it listed, so any other is only checked to be still off its list.
 
+## Limits
+
+- An admin is trusted with everyone's token, and so could enter records under another person's name. Changes of token aren't in the ledger.
+- Whoever can write directly to the database is trusted too. It has no rules about the rows that are added, and evidence has no digest. It's the service, and not the database, that keeps standing citations' numbers apart.
+
 ## Size
 
-test/national_scale.py runs the built program on 15,000 mines, with 200,000 visits and as many citations in the window, 40,000 withdrawals, and the least working memory that Postgres allows. The list takes under 2 seconds, and other writes wait that long while a decision is made.
+test/national_scale.py runs the built program on 15,000 mines, with 200,000 visits and as many citations in the window, 40,000 withdrawals, and the least working memory that Postgres allows. The list takes 2 to 3 seconds, and other writes wait that long while a decision is made.
+
+Under `final_day`, finding the open appeals takes one pass over the appeal steps in Postgres, and long-settled citations aren't loaded. slow/settled_years.py, which the gate doesn't run, adds 2 million of those with 1.3 million steps. The list then takes about a second longer.
 
 A company's evidence comes in one reply, and gets a 507 if it needs over 1 GB to build. That takes about 100,000 citations with descriptions of 5,000 characters. With 500 characters, 200,000 fit.
