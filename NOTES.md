@@ -1,7 +1,8 @@
 # Notes
 
 ## Open questions
-None. The owner has settled the earlier ones, and the answers are among the rules below.
+- May a company be released while no thresholds are in force? There's then no list to show that it's off, so for now that gets 409 `no_policy`, after the checks for `not_listed` and `already_released`.
+- Does an inspection's `operator_id` belong beside `mine`, or inside it? For now it's beside it, so `mine` reads as it does in the register.
 
 ## Rules that must always hold
 1. A violation belongs to whoever ran the mine on the day that it occurred, and to that company's parents on that day. Selling the mine or the company never moves it to the buyer.
@@ -13,6 +14,11 @@ None. The owner has settled the earlier ones, and the answers are among the rule
 7. Only inspectors enter visits and citations, only registry staff record control, and only appeals officers decide appeals or withdraw citations.
 8. Under `final_day`, with the window's length unchanged, a violation that's upheld and not appealed again counts for one whole window from the ruling, however long the appeal took.
 9. No two standing citations share a number, even when requests race.
+10. Only supervisors enter or withdraw orders and releases. A decision has at most one standing order, and one standing release of each company, even when requests race.
+11. No hour of a visit serves two inspections, and no inspection gets more than it's due.
+12. An order has exactly one inspection for each mine that it covered from the decision's day to `due_by`, however many listed companies lead there.
+13. Selling a mine doesn't take it out of an order while it has an unfixed hazard that's charged to one of the order's companies.
+14. Orders and releases change no company's figures, no decision and no evidence.
 
 ## Settled by the owner
 - An upheld citation counts at once, though the ruling can be appealed.
@@ -38,12 +44,16 @@ None. The owner has settled the earlier ones, and the answers are among the rule
 - Under `violation_day`, the figures and the evidence have only the citations that occurred in the window.
 - Either way, hours go by the days of the visits.
 - An official number is used once among companies, once among mines and once among the citations that haven't been withdrawn.
-- Records of control, thresholds, visits, citations, fixes and a citation's last appeal step can be withdrawn. Companies, mines, decisions and withdrawals can't.
+- Records of control, thresholds, visits, citations, fixes, orders, releases and a citation's last appeal step can be withdrawn. Companies, mines, decisions and withdrawals can't.
 - A citation can't be withdrawn while it has an appeal step or a fix that isn't withdrawn. Once it is, it's gone from every day's figures, evidence and lists, and needs no operator. Its visit stands. Only the ledger, earlier decisions and an earlier `as_of` still show it.
 - Withdrawing a visit takes away its hours, but its citations stand. To correct the hours, withdraw the visit and enter it again.
 - A withdrawal is refused if it would leave a visit or a violation with no operator, or close a loop of owners.
 - `as_of` without `on` shows the day on which that entry was made.
 - A decision is always for today. `on` leaves later decisions out of the list of them, but doesn't affect one that's read by its id, or its evidence.
 - `on` doesn't shorten the ledger, the registers, or the histories of control and thresholds, which include records that are still to start. Only `as_of` does.
+- An order's `due_by` may already have passed. `out_of_order` is checked before `already_ordered`.
+- Releasing a company that isn't registered gets `not_listed`. A release stands if its company is listed again, or the order is withdrawn or replaced.
+- Of two decisions on one day, the one that was entered first gets a visit's hours first. When their orders were entered plays no part, so a late order for an earlier decision can take hours from an inspection that was done.
+- A mine that an order first covers after `due_by` has no inspection, so its visits' hours all go to other orders.
 - An account has one role. An admin's own token can read the records, but can't enter any.
 - A token stops working as soon as it's revoked or replaced, even for a request that's still being sent. A revocation waits for the changes that are already under way with that token.
