@@ -18,6 +18,7 @@ fn valid_requests(staff: Office) -> Requests {
   mine = staff.mine("PIT", acme)
   visit = added(staff.visit(mine, "2026-06-01"))
   cited = added(staff.cite(visit, "C1"))
+  decision = added(staff.decide())
   policy = `{"since":"2026-01-01","window_days":9,"min_violations":1,"min_per_100_hours":1,"appeal_days":9}`
 
   writes: List<(TestClient, Text, Text)> = [
@@ -39,6 +40,7 @@ fn valid_requests(staff: Office) -> Requests {
     ),
     (staff.supervisor, "/policies", policy),
     (staff.supervisor, "/decisions", `{"reason":"Review"}`),
+    (staff.supervisor, "/decisions/{decision}/order", `{"hours":10,"due_by":"2027-03-31"}`),
   ]
 
   Requests {
@@ -129,12 +131,14 @@ fn fill(staff: Office, prefix: Str) {
   _ = added(staff.appeal(cited, :filed, "2026-06-02"))
   _ = added(staff.appeal(cited, :upheld, "2026-06-03"))
   _ = added(withdraw(staff.inspector, added(staff.fix(cited, "2026-06-03"))))
-  _ = staff.get("/decisions/{added(staff.decide())}/evidence/{parent}")
+  decision = added(staff.decide())
+  _ = staff.get("/decisions/{decision}/evidence/{parent}")
+  _ = added(staff.order(decision))
 }
 
 const record_tables: [Literal] = [
   "entry", "company", "mine", "operator_record", "parent_record", "policy", "visit", "citation",
-  "appeal_step", "fix", "decision", "listing", "unlisted",
+  "appeal_step", "fix", "decision", "listing", "unlisted", "order_record",
 ]
 
 test "the database itself refuses to change or delete a record" {

@@ -224,5 +224,18 @@ pub Migrations is db.Schema {
       "index_citation_by_deadline",
       "create index concurrently if not exists citation_by_deadline on citation (appeal_by)",
     ),
+    db.step(
+      "create_order_record",
+      """
+        create table order_record (
+          id bigint primary key references entry,
+          decision_id bigint not null references decision,
+          hours numeric(7, 2) not null check (hours > 0),
+          due_by date not null);
+        create index on order_record (decision_id)
+        """,
+    ),
+    db_rules.on_update("order_record_is_final", "order_record", "false"),
+    db_rules.on_delete("order_record_is_kept", "order_record", "false"),
   ]
 }

@@ -23,7 +23,7 @@ pub fn add_routes(edit router: Router) {
   router.query("GET /decisions/:id/evidence/:company_id", show_evidence)
 }
 
-data Decision is Json, Row { id: Int, day: Date, reason: Text }
+pub data Decision is Json, Row { id: Int, day: Date, reason: Text }
 data Figures is Row { decision_id: Int, standing: Standing }
 
 data NewDecision is Json { reason: Prose }
@@ -58,10 +58,15 @@ fn list_decisions(view: Viewpoint, edit tx: Tx, paging: Paging) -> Page<Decision
   tx.page<Decision>(records.decisions(view).where("day <= {view.on}"), "id", paging.page())
 }
 
+// Fails with 404 if there's none.
+pub fn find(edit tx: Tx, view: Viewpoint, id: Int) -> Decision {
+  tx.find<Decision>(records.decisions(view), id)
+    else fail error.not_found("there's no decision {id}")
+}
+
 // The decision, and the viewpoint from which it was made.
 fn decision_at(edit tx: Tx, view: Viewpoint, id: Int) -> (Decision, Viewpoint) {
-  decision = tx.find<Decision>(records.decisions(view), id)
-    else fail error.not_found("there's no decision {id}")
+  decision = find(edit tx, view, id)
   (decision, ledger.viewpoint_of(edit tx, id) else panic("a decision is an entry"))
 }
 

@@ -26,6 +26,7 @@ pub table Kind | author: Role     | withdrawer: Role {
   appeal_step  | :appeals_officer | :appeals_officer
   fix          | :inspector       | :inspector
   decision     | :supervisor      | :supervisor
+  order        | :supervisor      | :supervisor
 }
 
 pub Kind is Json

@@ -17,6 +17,7 @@ import ./database
 import ./decisions
 import ./entries
 import ./hazards
+import ./orders
 import ./ownership
 import ./policies
 import ./register
@@ -40,6 +41,7 @@ fn add_routes(edit router: Router) {
     hazards.add_routes(edit group)
     standings.add_routes(edit group)
     decisions.add_routes(edit group)
+    orders.add_routes(edit group)
   })
 
   router.health("/healthz", () => true)

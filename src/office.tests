@@ -61,6 +61,11 @@ pub fn hire_all() -> Office {
   }
 }
 
+// One account's changes take turns anyway, so a race needs several.
+pub fn Office.with_new_supervisor(self, name: Str) -> Office {
+  Office { ..self, supervisor: hire(name, :supervisor) }
+}
+
 pub fn with_office(scene: fn(Office)) { with_server(() => scene(hire_all())) }
 
 // The id of what a request added.
@@ -156,6 +161,31 @@ pub fn Office.decide(self) -> Reply {
   @supervisor.post("/decisions", `{"reason":"Quarterly review"}`)
 }
 
+pub fn Office.order(
+  self,
+  decision_id: Int,
+  hours: Hours = 10,
+  due_by: Str = "2027-03-31",
+) -> Reply {
+  body = json.object().put("hours", hours).put("due_by", due_by).finish()
+  @supervisor.post("/decisions/{decision_id}/order", body)
+}
+
 pub fn withdraw(client: TestClient, entry_id: Int) -> Reply {
   client.post("/entries/{entry_id}/withdrawal", `{"reason":"Entered in error"}`)
+}
+
+// Company A runs the mines M and N, its parent is P, and B runs K. M has an unfixed citation from
+// 2027-01-10, for which decision D lists A and P on 2027-03-01.
+pub data Ids { a: Int, p: Int, b: Int, m: Int, n: Int, k: Int, citation: Int, d: Int }
+
+pub fn with_listing(scene: fn(Office, Ids)) {
+  with_office(staff => {
+    _ = added(staff.set_policy(min_violations: 1, min_per_100_hours: 0))
+    (a, p, b) = (staff.company("A"), staff.company("P"), staff.company("B"))
+    (m, n, k) = (staff.mine("M", a), staff.mine("N", a), staff.mine("K", b))
+    _ = added(staff.set_parents(a, [p]))
+    citation = added(staff.cite(added(staff.visit(m, "2027-01-10")), "9001"))
+    scene(staff, Ids { a, p, b, m, n, k, citation, d: added(staff.decide()) })
+  })
 }

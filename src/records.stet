@@ -177,3 +177,16 @@ pub fn new_unlisted(draft: Draft) -> Writable<Unlisted> {
 
   Unlisted.rows()
 }
+
+pub type Orders {}
+Orders is tables.Shared { name = "order_record" }
+
+pub fn orders(view: Viewpoint) -> sql.Rows<Orders> {
+  unwithdrawn(Orders.rows(), "order_record.id", view)
+}
+
+pub fn new_order(draft: Draft) -> Writable<Orders> {
+  proved require draft.kind == :order
+
+  Orders.rows()
+}

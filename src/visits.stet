@@ -18,7 +18,7 @@ pub fn add_routes(edit router: Router) {
 }
 
 // A team's hours are added together, so they may pass 24.
-type VisitHours = Hours where 0 < it <= 10_000
+pub type VisitHours = Hours where 0 < it <= 10_000
 data NewVisit is Json { day: Day, hours: VisitHours }
 
 fn add_visit(caller: Writer, edit tx: Tx, id: Int, new: NewVisit) -> Created<Added> {
