@@ -18,7 +18,9 @@ fn valid_requests(staff: Office) -> Requests {
   mine = staff.mine("PIT", acme)
   visit = added(staff.visit(mine, "2026-06-01"))
   cited = added(staff.cite(visit, "C1"))
+  _ = added(staff.cite(visit, "C0"))
   decision = added(staff.decide())
+  _ = added(staff.set_policy(min_violations: 9))  // so that the company can be released
   policy = `{"since":"2026-01-01","window_days":9,"min_violations":1,"min_per_100_hours":1,"appeal_days":9}`
 
   writes: List<(TestClient, Text, Text)> = [
@@ -41,6 +43,11 @@ fn valid_requests(staff: Office) -> Requests {
     (staff.supervisor, "/policies", policy),
     (staff.supervisor, "/decisions", `{"reason":"Review"}`),
     (staff.supervisor, "/decisions/{decision}/order", `{"hours":10,"due_by":"2027-03-31"}`),
+    (
+      staff.supervisor,
+      "/decisions/{decision}/releases",
+      json.object().put("company_id", acme).put("reason", "Clean").finish(),
+    ),
   ]
 
   Requests {
@@ -134,11 +141,14 @@ fn fill(staff: Office, prefix: Str) {
   decision = added(staff.decide())
   _ = staff.get("/decisions/{decision}/evidence/{parent}")
   _ = added(staff.order(decision))
+  lenient = added(staff.set_policy(min_violations: 9))
+  _ = added(staff.release(decision, parent))
+  _ = added(withdraw(staff.supervisor, lenient))
 }
 
 const record_tables: [Literal] = [
   "entry", "company", "mine", "operator_record", "parent_record", "policy", "visit", "citation",
-  "appeal_step", "fix", "decision", "listing", "unlisted", "order_record",
+  "appeal_step", "fix", "decision", "listing", "unlisted", "order_record", "release_record",
 ]
 
 test "the database itself refuses to change or delete a record" {

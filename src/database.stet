@@ -237,5 +237,20 @@ pub Migrations is db.Schema {
     ),
     db_rules.on_update("order_record_is_final", "order_record", "false"),
     db_rules.on_delete("order_record_is_kept", "order_record", "false"),
+    db.step(
+      "create_release_record",
+      """
+        create table release_record (
+          id bigint primary key references entry,
+          decision_id bigint not null,
+          company_id bigint not null,
+          since date not null,
+          reason text not null,
+          foreign key (decision_id, company_id) references listing);
+        create index on release_record (decision_id, company_id)
+        """,
+    ),
+    db_rules.on_update("release_record_is_final", "release_record", "false"),
+    db_rules.on_delete("release_record_is_kept", "release_record", "false"),
   ]
 }

@@ -71,7 +71,7 @@ fn decision_at(edit tx: Tx, view: Viewpoint, id: Int) -> (Decision, Viewpoint) {
 }
 
 // The companies that the decision listed.
-fn listed_by(edit tx: Tx, view: Viewpoint, decision: Decision) -> List<Standing> {
+pub fn listed_by(edit tx: Tx, view: Viewpoint, decision: Decision) -> List<Standing> {
   tx.all<Standing>("""
     select company_id, violations, under_appeal, hours from {records.listings(view)}
     where decision_id = {decision.id} order by violations desc, company_id

@@ -27,6 +27,7 @@ pub table Kind | author: Role     | withdrawer: Role {
   fix          | :inspector       | :inspector
   decision     | :supervisor      | :supervisor
   order        | :supervisor      | :supervisor
+  release      | :supervisor      | :supervisor
 }
 
 pub Kind is Json

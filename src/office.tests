@@ -171,6 +171,11 @@ pub fn Office.order(
   @supervisor.post("/decisions/{decision_id}/order", body)
 }
 
+pub fn Office.release(self, decision_id: Int, company_id: Int) -> Reply {
+  body = json.object().put("company_id", company_id).put("reason", "Off the list").finish()
+  @supervisor.post("/decisions/{decision_id}/releases", body)
+}
+
 pub fn withdraw(client: TestClient, entry_id: Int) -> Reply {
   client.post("/entries/{entry_id}/withdrawal", `{"reason":"Entered in error"}`)
 }

@@ -1,4 +1,5 @@
-// A supervisor follows a decision with an order to inspect its companies' mines more closely.
+// A supervisor follows a decision with an order to inspect its companies' mines more closely, and
+// may release a company from the decision once it's off the list.
 import error
 import json { Json }
 import sql { Row }
@@ -8,13 +9,19 @@ import server/http { Created }
 import server/verbs { Verbs }
 import ./access { Router, Writer }
 import ./decisions
-import ./fields { Added, Day }
+import ./fields { Added, Day, Prose }
 import ./ledger
 import ./records
 import ./rules/thresholds { Hours }
+import ./standings
 import ./visits { VisitHours }
 
-pub fn add_routes(edit router: Router) { router.change("POST /decisions/:id/order", add_order) }
+pub fn add_routes(edit router: Router) {
+  router.change("POST /decisions/:id/order", add_order)
+  router.change("POST /decisions/:id/releases", add_release)
+}
+
+// ## Orders
 
 data NewOrder is Json { hours: VisitHours, due_by: Day }
 data OrderRecord is Row { id: Int, decision_id: Int, hours: Hours, due_by: Date }
@@ -37,6 +44,43 @@ fn add_order(caller: Writer, edit tx: Tx, id: Int, new: NewOrder) -> Created<Add
     decision_id: decision.id,
     hours: new.hours,
     due_by: new.due_by,
+  })
+
+  Created(Added { id: draft.id })
+}
+
+// ## Releases
+
+data NewRelease is Json { company_id: Int, reason: Prose }
+data ReleaseRecord is Row { id: Int, decision_id: Int, company_id: Int, since: Date, reason: Text }
+
+fn add_release(caller: Writer, edit tx: Tx, id: Int, new: NewRelease) -> Created<Added> {
+  draft = ledger.begin(edit tx, caller, :release)
+  decision = decisions.find(edit tx, draft.view, id)
+  NewRelease { company_id, reason } = new
+  listed = decisions.listed_by(edit tx, draft.view, decision)
+  if not listed.any(standing => standing.company_id == company_id) {
+    fail error.conflict("the decision didn't list that company", code: "not_listed")
+  }
+
+  earlier = tx.one<Int>("""
+    select id from {records.releases(draft.view)}
+    where decision_id = {decision.id} and company_id = {company_id}
+    """)
+  if earlier is not none {
+    fail error.conflict("the company has already been released", code: "already_released")
+  }
+
+  if standings.is_listed(edit tx, draft.view, company_id) {
+    fail error.conflict("the company is on today's list", code: "still_listed")
+  }
+
+  tx.insert(records.new_release(draft), ReleaseRecord {
+    id: draft.id,
+    decision_id: decision.id,
+    company_id,
+    since: draft.view.on,
+    reason,
   })
 
   Created(Added { id: draft.id })

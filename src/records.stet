@@ -190,3 +190,16 @@ pub fn new_order(draft: Draft) -> Writable<Orders> {
 
   Orders.rows()
 }
+
+pub type Releases {}
+Releases is tables.Shared { name = "release_record" }
+
+pub fn releases(view: Viewpoint) -> sql.Rows<Releases> {
+  unwithdrawn(Releases.rows(), "release_record.id", view)
+}
+
+pub fn new_release(draft: Draft) -> Writable<Releases> {
+  proved require draft.kind == :release
+
+  Releases.rows()
+}

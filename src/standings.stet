@@ -80,6 +80,13 @@ fn watchlist(view: Viewpoint, edit tx: Tx) -> Watchlist {
   }
 }
 
+// Whether the company is on the list.
+pub fn is_listed(edit tx: Tx, view: Viewpoint, company_id: Int) -> Bool {
+  policy = policies.policy_on(edit tx, view, view.on)
+  mine_ids = ownership.mines_ever_under(edit tx, view, company_id)
+  facts_at(edit tx, view, policy, mine_ids).tally().standing(company_id).meets(policy)
+}
+
 // One company's standing, with every record that it rests on.
 pub data Evidence is Json {
   as_of: Int,

@@ -26,7 +26,7 @@ fn add_withdrawal(caller: Writer, edit tx: Tx, id: Int, new: NewWithdrawal) -> C
 
   // `before` has the record, and `after` has what's left without it.
   match entry.kind {
-    :policy | :visit | :fix | :order => {}
+    :policy | :visit | :fix | :order | :release => {}
     :operator => ownership.check_without_operator(edit tx, before, after, id)
     :parents => ownership.check_without_parents(edit tx, before, after, id)
     :appeal_step => appeals.check_without_step(edit tx, before, after, id)
