@@ -121,6 +121,19 @@ pub fn Control.companies_over(self, mine_id: Int, day: Date) -> List<Int> {
   if @operator_on(mine_id, day) is some(record) { @chain_on(record.operator_id, day) } else { [] }
 }
 
+// The same companies have been over the mine from the result to `day`. It's none if the mine has
+// yet to have an operator.
+pub fn Control.unchanged_since(self, mine_id: Int, day: Date) -> Date? {
+  var since = (try @operator_on(mine_id, day)).since
+  for company_id in @companies_over(mine_id, day) {
+    if @parents_on(company_id, day) is some(record) and record.since > since {
+      since = record.since
+    }
+  }
+
+  since
+}
+
 // The mines that the company runs on that day, itself or through its subsidiaries.
 pub fn Control.mines_under(self, company_id: Int, day: Date) -> List<Int> {
   claim every mine_id: Int {

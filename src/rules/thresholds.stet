@@ -45,6 +45,15 @@ pub data Window is Json { first_day: Date, last_day: Date }
 
 pub fn Window.has(self, day: Date) -> Bool { @first_day <= day <= @last_day }
 
+pub fn Window.overlaps(self, other: Window) -> Bool {
+  @first_day <= other.last_day and other.first_day <= @last_day
+}
+
+// From the earlier start to the later end.
+pub fn Window.joined(self, other: Window) -> Window {
+  Window { first_day: min(@first_day, other.first_day), last_day: max(@last_day, other.last_day) }
+}
+
 pub fn Policy.window_ending(self, last_day: Date) -> Window {
   claim result.last_day == last_day
   claim time.days_between(result.first_day, last_day) + 1 == @window_days
