@@ -52,7 +52,13 @@ fn valid_requests(staff: Office) -> Requests {
 
   Requests {
     writes,
-    reads: ["/entries", "/repeat-offenders", "/citations/{cited}", "/companies/{acme}/evidence"],
+    reads: [
+      "/entries",
+      "/repeat-offenders",
+      "/citations/{cited}",
+      "/companies/{acme}/evidence",
+      "/inspections",
+    ],
   }
 }
 

@@ -2,6 +2,7 @@
 // Unlike the violation, the hazard goes with the mine.
 import error
 import json { Json }
+import time { Date }
 import server/db { Page, Tx }
 import server/http { Created }
 import server/verbs { Verbs }
@@ -12,6 +13,7 @@ import ./ledger { Viewpoint }
 import ./ownership
 import ./records
 import ./register
+import ./rules/coverage { Hazard }
 import ./rules/liability { Case, Fix }
 
 pub fn add_routes(edit router: Router) {
@@ -26,6 +28,15 @@ pub fn fixes_of(edit tx: Tx, view: Viewpoint, citation_ids: [Int]) -> Map<Int, F
     "select * from {records.fixes(view)} where citation_id = any({citation_ids}) and day <= {view.on}"
   )
   Map.of(fixes, fix => (fix.citation_id, fix))
+}
+
+// The hazards at these mines, apart from those that were fixed before `first_day`.
+pub fn open_since(edit tx: Tx, view: Viewpoint, first_day: Date, mine_ids: [Int]) -> List<Hazard> {
+  tx.all<Hazard>("""
+    select mine_id, occurred_on, issued_on, fix.day as fixed_on
+    from {citations.issued(view)} left join {records.fixes(view)} on fix.citation_id = citation.id
+    where mine_id = any({mine_ids}) and (fix.day is null or fix.day >= {first_day})
+    """)
 }
 
 data NewFix is Json { day: Day }
@@ -55,7 +66,7 @@ fn list_for_mine(view: Viewpoint, edit tx: Tx, id: Int, paging: Paging) -> Page<
 // The hazards at the mines that the company runs, itself or through its subsidiaries.
 fn list_for_company(view: Viewpoint, edit tx: Tx, id: Int, paging: Paging) -> Page<Case> {
   company = register.company(edit tx, view, id)
-  candidates = ownership.mines_ever_under(edit tx, view, company.id)
+  candidates = ownership.mines_ever_under(edit tx, view, [company.id])
   control = ownership.control_of(edit tx, view, candidates)
   unfixed_at(edit tx, view, control.mines_under(company.id, view.on), paging)
 }

@@ -17,6 +17,7 @@ import ./database
 import ./decisions
 import ./entries
 import ./hazards
+import ./inspections
 import ./orders
 import ./ownership
 import ./policies
@@ -42,6 +43,7 @@ fn add_routes(edit router: Router) {
     standings.add_routes(edit group)
     decisions.add_routes(edit group)
     orders.add_routes(edit group)
+    inspections.add_routes(edit group)
   })
 
   router.health("/healthz", () => true)

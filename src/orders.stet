@@ -10,8 +10,9 @@ import server/verbs { Verbs }
 import ./access { Router, Writer }
 import ./decisions
 import ./fields { Added, Day, Prose }
-import ./ledger
+import ./ledger { Viewpoint }
 import ./records
+import ./rules/coverage { Order }
 import ./rules/thresholds { Hours }
 import ./standings
 import ./visits { VisitHours }
@@ -19,6 +20,31 @@ import ./visits { VisitHours }
 pub fn add_routes(edit router: Router) {
   router.change("POST /decisions/:id/order", add_order)
   router.change("POST /decisions/:id/releases", add_release)
+}
+
+// The standing orders whose decisions had been made by the viewpoint's day, earliest decision
+// first.
+pub fn in_force(edit tx: Tx, view: Viewpoint) -> List<Order> {
+  var orders = List<Order>()
+  for record in tx.all<OrderRecord>("select * from {records.orders(view)} order by decision_id") {
+    decision = decisions.find(edit tx, view, record.decision_id)
+    if decision.day > view.on { continue }
+
+    listed = decisions.listed_by(edit tx, view, decision)
+    releases = tx.all<Release>(
+      "select company_id, since from {records.releases(view)} where decision_id = {decision.id}"
+    )
+    orders.push(Order {
+      decision_id: decision.id,
+      decided_on: decision.day,
+      due_by: record.due_by,
+      hours: record.hours,
+      listed: Set.of(listed.map(standing => standing.company_id)),
+      released: Map.of(releases, release => (release.company_id, release.since)),
+    })
+  }
+
+  orders
 }
 
 // ## Orders
@@ -52,7 +78,8 @@ fn add_order(caller: Writer, edit tx: Tx, id: Int, new: NewOrder) -> Created<Add
 // ## Releases
 
 data NewRelease is Json { company_id: Int, reason: Prose }
-data ReleaseRecord is Row { id: Int, decision_id: Int, company_id: Int, since: Date, reason: Text }
+data Release is Row { company_id: Int, since: Date }
+data ReleaseRecord is Row { id: Int, decision_id: Int, release: Release, reason: Text }
 
 fn add_release(caller: Writer, edit tx: Tx, id: Int, new: NewRelease) -> Created<Added> {
   draft = ledger.begin(edit tx, caller, :release)
@@ -78,8 +105,7 @@ fn add_release(caller: Writer, edit tx: Tx, id: Int, new: NewRelease) -> Created
   tx.insert(records.new_release(draft), ReleaseRecord {
     id: draft.id,
     decision_id: decision.id,
-    company_id,
-    since: draft.view.on,
+    release: Release { company_id, since: draft.view.on },
     reason,
   })
 

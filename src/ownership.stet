@@ -47,13 +47,13 @@ fn parents_above(edit tx: Tx, view: Viewpoint, company_ids: [Int]) -> List<Paren
     """)
 }
 
-// Every mine that the company may have controlled. This ignores dates, so it may find too many.
-pub fn mines_ever_under(edit tx: Tx, view: Viewpoint, company_id: Int) -> List<Int> {
+// Every mine that these companies may have controlled. This ignores dates, so it may find too many.
+pub fn mines_ever_under(edit tx: Tx, view: Viewpoint, company_ids: [Int]) -> List<Int> {
   tx.all<Int>("""
     with recursive
       link as (select company_id, unnest(parent_ids) as parent_id from {records.parents(view)}),
       below (id) as (
-        select {company_id}::bigint
+        select unnest({company_ids}::bigint[])
         union
         select link.company_id from link join below on below.id = link.parent_id)
     select distinct mine_id from {records.operators(view)} where operator_id in (select below.id from below)

@@ -16,27 +16,28 @@ import ./rules/control { OperatorRecord, ParentRecord }
 import ./rules/liability { Case, Citation }
 import ./rules/tally { Facts, Finding, Standing, Tally, Visit }
 import ./rules/thresholds { Policy, Window }
+import ./visits { visits_during }
 
 pub fn add_routes(edit router: Router) {
   router.query("GET /repeat-offenders", watchlist)
   router.query("GET /companies/:id/evidence", evidence)
 }
 
-// All at these mines that may bear on the policy's window.
-fn facts_at(edit tx: Tx, view: Viewpoint, policy: Policy, mine_ids: [Int]) -> Facts {
-  // After a few runs Postgres would keep one plan for any list of mines, which goes through all
-  // their years of citations. It would also spend longer compiling a statement than running it.
+// Call this before loading many mines' records. After a few runs Postgres would keep one plan for
+// any list of mines, which goes through all their years of citations. It would also spend longer
+// compiling a statement than running it.
+pub fn plan_afresh(edit tx: Tx) {
   _ = tx.one<Text>(
     "select set_config('plan_cache_mode', 'force_custom_plan', true) || set_config('jit', 'off', true)"
   )
+}
 
+// All at these mines that may bear on the policy's window.
+fn facts_at(edit tx: Tx, view: Viewpoint, policy: Policy, mine_ids: [Int]) -> Facts {
+  plan_afresh(edit tx)
   window = policy.window_ending(view.on)
   Window { first_day, last_day } = window
-  visits = tx.all<Visit>("""
-    select * from {records.visits(view)}
-    where mine_id = any({mine_ids}) and day between {first_day} and {last_day}
-    order by id
-    """)
+  visits = visits_during(edit tx, view, window, mine_ids)
   var findings = tx.all<Finding>("""
     select id, mine_id, occurred_on, appeal_by from {citations.issued(view)}
     where mine_id = any({mine_ids}) and occurred_on between {first_day} and {last_day}
@@ -83,7 +84,7 @@ fn watchlist(view: Viewpoint, edit tx: Tx) -> Watchlist {
 // Whether the company is on the list.
 pub fn is_listed(edit tx: Tx, view: Viewpoint, company_id: Int) -> Bool {
   policy = policies.policy_on(edit tx, view, view.on)
-  mine_ids = ownership.mines_ever_under(edit tx, view, company_id)
+  mine_ids = ownership.mines_ever_under(edit tx, view, [company_id])
   facts_at(edit tx, view, policy, mine_ids).tally().standing(company_id).meets(policy)
 }
 
@@ -104,7 +105,7 @@ pub data Evidence is Json {
 pub fn evidence(view: Viewpoint, edit tx: Tx, id: Int) -> Evidence {
   company = register.company(edit tx, view, id)
   policy = policies.policy_on(edit tx, view, view.on)
-  mine_ids = ownership.mines_ever_under(edit tx, view, id)
+  mine_ids = ownership.mines_ever_under(edit tx, view, [id])
   facts = facts_at(edit tx, view, policy, mine_ids)
   standing = facts.tally().standing(id)
 

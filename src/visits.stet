@@ -10,11 +10,19 @@ import ./ownership
 import ./records
 import ./register
 import ./rules/tally { Visit }
-import ./rules/thresholds { Hours }
+import ./rules/thresholds { Hours, Window }
 
 pub fn add_routes(edit router: Router) {
   router.change("POST /mines/:id/visits", add_visit)
   router.query("GET /mines/:id/visits", list_visits)
+}
+
+pub fn visits_during(edit tx: Tx, view: Viewpoint, window: Window, mine_ids: [Int]) -> List<Visit> {
+  tx.all<Visit>("""
+    select * from {records.visits(view)}
+    where mine_id = any({mine_ids}) and day between {window.first_day} and {window.last_day}
+    order by id
+    """)
 }
 
 // A team's hours are added together, so they may pass 24.
