@@ -5,6 +5,7 @@ import format { Flat }
 import json { Json }
 import time { Date }
 import server/db { Page, Tx }
+import server/http
 import server/verbs { Verbs }
 import ./access { Router }
 import ./fields { Paging }
@@ -15,7 +16,7 @@ import ./ownership
 import ./records
 import ./register { Mine }
 import ./rules/coverage { Order }
-import ./rules/progress { Inspection }
+import ./rules/progress { Inspection, Status }
 import ./rules/thresholds { Window }
 import ./standings
 import ./visits { visits_during }
@@ -24,14 +25,38 @@ pub fn add_routes(edit router: Router) { router.query("GET /inspections", list_i
 
 data Item is Json { inspection: Flat<Inspection>, mine: Mine, operator_id: Int }
 
-fn list_inspections(view: Viewpoint, edit tx: Tx, paging: Paging) -> Page<Item> {
+data Filter is http.Query {
+  status: Status? = none,
+  decision_id: Int? = none,
+  mine_id: Int? = none,
+  company_id: Int? = none,
+}
+
+fn Filter.matches(self, item: Item) -> Bool {
+  inspection = item.inspection.value
+  if @status is some(status) and inspection.status != status { return false }
+  if @decision_id is some(id) and inspection.decision_id != id { return false }
+  if @mine_id is some(id) and item.mine.id != id { return false }
+  if @company_id is some(id) and not inspection.company_ids.has(id) { return false }
+  true
+}
+
+// The mines that may have a matching inspection. A filter can spare us other mines, but not other
+// orders, since those share a mine's visits.
+fn candidate_mines(edit tx: Tx, view: Viewpoint, in_force: [Order], filter: Filter) -> List<Int> {
+  if filter.mine_id is some(id) { return [id] }
+  if filter.company_id is some(id) { return ownership.mines_ever_under(edit tx, view, [id]) }
+  ownership.mines_ever_under(edit tx, view, in_force.flat_map(order => order.listed.keys()))
+}
+
+fn list_inspections(view: Viewpoint, edit tx: Tx, filter: Filter, paging: Paging) -> Page<Item> {
   wanted = paging.page()
   after = wanted.after.map(cursor => Place.read(cursor) else fail bad_cursor())
 
   standings.plan_afresh(edit tx)
   in_force = orders.in_force(edit tx, view)
-  listed = in_force.flat_map(order => order.listed.keys())
-  items = items_at(edit tx, view, in_force, ownership.mines_ever_under(edit tx, view, listed))
+  items = items_at(edit tx, view, in_force, candidate_mines(edit tx, view, in_force, filter))
+    .filter(item => filter.matches(item))
     .filter(item => after is none or after is some(place) and item.place() > place)
     .sorted_by(item => item.place())
 

@@ -97,6 +97,29 @@ test "the earlier decision gets a visit's hours first, and the earlier due is li
   })
 }
 
+test "filters combine, and never change an item" {
+  with_order((staff, ids, _) => {
+    e = add_second_order(staff, ids)
+    all = page_of(staff, "").items
+    expect summary(staff, "decision_id={e}&mine_id={ids.n}") == "N overdue 3"
+    expect page_of(staff, "decision_id={e}").items == all[..2]
+    expect page_of(staff, "mine_id={ids.n}").items == [all[1], all[3]]
+    expect page_of(staff, "company_id={ids.a}").items == all
+    expect page_of(staff, "company_id={ids.p}&status=done").items == [all[3]]
+    expect summary(staff, "company_id={ids.b}&mine_id={ids.m}") == ""
+
+    overdue = "status=overdue&limit=1"
+    after = staff.get("/inspections?{overdue}").text_at("next")
+    expect page_of(staff, overdue).items == [all[0]]
+    expect page_of(staff, "{overdue}&after={after}") == Page { items: [all[1]], next: none }
+
+    expect staff.get("/inspections?status=late").status() == 400
+    for name in ["decision_id", "mine_id", "company_id"] {
+      expect summary(staff, "{name}=999") == ""
+    }
+  })
+}
+
 test "a sold mine's inspection lapses once the seller has no hazard there, and can resume" {
   with_order((staff, ids, _) => {
     move_clock(day * 40)
@@ -128,6 +151,7 @@ test "a mine that a listed company buys has an inspection only if that's by the 
     expect summary(staff, "on=2027-03-30") == "M open 0, N open 0"
     expect summary(staff, "on=2027-03-31") == "M open 0, N open 0, K open 0"
     expect companies(staff, "on=2027-03-31")[2] == [ids.p]
+    expect summary(staff, "on=2027-03-31&company_id={ids.a}") == "M open 0, N open 0"
 
     _ = added(withdraw(staff.registrar, purchase))
     _ = added(staff.set_parents(ids.b, [ids.p], "2027-04-01"))

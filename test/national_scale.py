@@ -7,6 +7,7 @@ import time
 import urllib.error
 import urllib.request
 from concurrent.futures import ThreadPoolExecutor
+from datetime import date
 
 COMPANIES, MINES, VISITS = 5_000, 15_000, 200_000
 WITHDRAWN = 40_000
@@ -43,6 +44,15 @@ insert into appeal_step select id + 2e6, id, 'upheld',
 """
 KINDS = {"company": "company", "mine": "mine", "parent_record": "parents", "operator_record": "operator",
          "visit": "visit", "citation": "citation", "appeal_step": "appeal_step"}
+
+# Four decisions from before the year's visits, each of which listed every company.
+DECISION_IDS = [15_000_001, 15_000_002, 15_000_003, 15_000_004]
+DECISIONS = f"""
+insert into entry select id, 'decision', 1, now(), current_date - 365 from unnest(array{DECISION_IDS}) id;
+insert into decision select id, current_date - 365, 'Review' from unnest(array{DECISION_IDS}) id;
+insert into listing select decision_id, company.id, 10, 0, 0 from unnest(array{DECISION_IDS}) decision_id, company;
+update ledger set last_id = (select max(id) from entry);
+"""
 
 
 def load_records():
@@ -97,8 +107,8 @@ def hire(role):
     return call(ADMIN_TOKEN, f"/accounts/{account['id']}/token", {})["token"]
 
 
-def set_policy(supervisor, count_by):
-    call(supervisor, "/policies", {"since": "2020-01-01", "window_days": 365, "min_violations": 10,
+def set_policy(supervisor, count_by, min_violations=10):
+    call(supervisor, "/policies", {"since": "2020-01-01", "window_days": 365, "min_violations": min_violations,
                                    "min_per_100_hours": 9.5, "appeal_days": 30, "count_by": count_by})
 
 
@@ -141,7 +151,37 @@ def check():
     call(inspector, f"/decisions/{decision}/evidence/{mistake['charged_to']['operator_id']}")
 
 
-def with_server(scene):
+def check_inspections():
+    supervisor = hire("supervisor")
+    today = date.fromisoformat(call(supervisor, "/repeat-offenders")["window"]["last_day"])
+    run_sql(DECISIONS)
+    for decision in DECISION_IDS:
+        timed(supervisor, f"/decisions/{decision}/order", {"hours": 30, "due_by": str(today)})
+
+    # Every order covers every mine. A mine's 13 or 14 visits fill three orders, and part of the last.
+    first, last = DECISION_IDS[0], DECISION_IDS[-1]
+    mine = timed(supervisor, "/inspections?mine_id=1000001")["items"]
+    assert [item["hours_done"] for item in mine] == [30, 30, 30, 13 * 8 - 90]
+
+    def places(page):
+        return [(item["decision_id"], item["mine"]["id"] - 1_000_000) for item in page["items"]]
+
+    page = timed(supervisor, "/inspections")
+    assert page["items"][0] == mine[0] and places(page) == [(first, n) for n in range(1, 101)]
+    page = timed(supervisor, f"/inspections?company_id=1&after={page['next']}")
+    assert places(page) == [(first, n) for n in range(101, 201)]
+    assert places(timed(supervisor, "/inspections?status=open")) == [(last, n) for n in range(1, 101)]
+
+    # Nothing has lapsed, so this has to go through every mine.
+    assert places(timed(supervisor, "/inspections?status=lapsed")) == []
+
+    # Releasing the company at the top takes its figures for every mine.
+    set_policy(supervisor, "final_day", min_violations=2 * VISITS)
+    timed(supervisor, f"/decisions/{first}/releases", {"company_id": 1, "reason": "Off the list"})
+    assert places(timed(supervisor, "/inspections?company_id=1"))[0] == (first, 1)
+
+
+def with_server(*scenes):
     # Postgres gets the least working memory that it allows. So a statement that's only fast while its
     # rows fit in that fails here, and not after years of records.
     url = os.environ["DATABASE_URL"]
@@ -151,11 +191,12 @@ def with_server(scene):
     try:
         wait_until_serving()
         load_records()
-        scene()
+        for scene in scenes:
+            scene()
     finally:
         server.terminate()
         server.wait()
 
 
 if __name__ == "__main__":
-    with_server(check)
+    with_server(check, check_inspections)
