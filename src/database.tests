@@ -63,3 +63,29 @@ test "a citation from before the upgrade keeps its number until it's withdrawn" 
     expect_old_replies(staff)
   })
 }
+
+// Decision 11, from before there were orders, listed company 2.
+const rows_before_orders: Sql = """
+  insert into entry (id, kind, account_id, recorded_at, recorded_on) values
+    (10, 'policy', 1, now(), '2027-03-01'), (11, 'decision', 1, now(), '2027-03-01');
+  insert into policy values (10, '2020-01-01', 365, 1, 0, 30, 'final_day');
+  insert into decision values (11, '2027-03-01', 'Review');
+  insert into listing values (11, 2, 1, 0, 0);
+  update ledger set last_id = 11
+  """
+
+test "a decision from before the upgrade can have an order and a release" {
+  inserts = [rows_before_count_by, rows_before_orders]
+  test_db.run(main.main, Migrations.steps[..46], inserts: inserts, () => {
+    staff = office.hire_all()
+    for decision_id in [9, 11] { _ = added(staff.order(decision_id)) }
+    expect staff.get("/inspections").int_at("items.size") == 1
+    expect staff.get("/inspections").text_at("items.0.status") == "open"
+
+    _ = added(staff.appeal(6, :filed, "2027-03-01"))
+    expect refusal(staff.release(9, 2)) == "409 not_listed"
+    _ = added(staff.release(11, 2))
+    expect staff.get("/inspections").int_at("items.size") == 0
+    expect_old_replies(staff)
+  })
+}

@@ -34,7 +34,9 @@ type Event =
   | citation(Cited)
   | step(citation: Int, action: Action)
   | fix(Int)
-  | decision
+  | decision(listed: List<Int>)
+  | order(decision: Int, hours: Int, due_by: Int)
+  | release(decision: Int, company: Int)
 
 data Noted { id: Int, day: Int, event: Event }
 
@@ -280,6 +282,106 @@ fn Model.watchlist(self, on: Int) -> Watchlist? {
   }
 }
 
+fn Model.listed_today(self) -> List<Int> {
+  @companies.filter(company => @evidence(company, @today)?.is_repeat_offender == true)
+}
+
+// ## Closer inspections
+
+data Share is Json { visit_id: Int, hours: Hours }
+
+data Inspection is Json {
+  decision_id: Int,
+  due_by: Text,
+  hours_due: Hours,
+  hours_done: Hours,
+  mine: Record,
+  operator_id: Int?,
+  company_ids: List<Int>,
+  visits: List<Share>,
+  status: Text,
+  done_on: Text?,
+}
+
+data Inspections is Json { items: List<Inspection>, next: Text? }
+
+fn Model.has_hazard(self, company: Int, mine: Int, day: Int) -> Bool {
+  so_far = @until(day)
+  so_far.any(
+    noted => noted.event is :citation(cited)
+      and cited.mine == mine
+      and @controls(company, mine, cited.occurred)
+      and not so_far.any(other => other.event == :fix(noted.id) and other.day < day)
+  )
+}
+
+fn Model.entry(self, id: Int) -> Noted {
+  @history.first_where(noted => noted.id == id) else panic("that entry stands")
+}
+
+// The companies through which the decision's order covers the mine on that day.
+fn Model.leading_to(self, decision: Int, mine: Int, day: Int) -> List<Int> {
+  :decision(listed) = @entry(decision).event else panic("that's a decision")
+  listed
+    .filter(company => not @until(day).any(noted => noted.event == :release(decision, company)))
+    .filter(company => @controls(company, mine, day) or @has_hazard(company, mine, day))
+}
+
+// As they'd be if there were no visits, with the earliest decision's first.
+fn Model.unvisited_inspections(self, on: Int) -> List<Inspection> {
+  var found = List<Inspection>()
+  for noted in @history {
+    :order(decision, hours, due_by) = noted.event else continue
+    for mine in @mines {
+      var companies = Set<Int>()
+      for day in @entry(decision).day..=min(due_by, on) {
+        companies.extend(@leading_to(decision, mine, day))
+      }
+
+      if companies.is_empty() { continue }
+      has_lapsed = @leading_to(decision, mine, on).is_empty()
+      found.push(Inspection {
+        decision_id: decision,
+        due_by: march(due_by),
+        hours_due: Hours.units(hours * 100),
+        hours_done: 0,
+        mine: Record { id: mine },
+        operator_id: @operator(mine, on),
+        company_ids: companies.keys().sorted(),
+        visits: [],
+        status: if has_lapsed { "lapsed" } else if on > due_by { "overdue" } else { "open" },
+        done_on: none,
+      })
+    }
+  }
+
+  found.sorted_by(inspection => inspection.decision_id)
+}
+
+fn Model.inspections(self, on: Int) -> List<Inspection> {
+  var found = @unvisited_inspections(on)
+  for visit in @until(on) {
+    :visit(mine, spent) = visit.event else continue
+    var left = Hours.units(spent * 100)
+    for edit inspection in found {
+      hours = min(left, inspection.hours_due - inspection.hours_done)
+      if hours == 0 or inspection.mine.id != mine { continue }
+      if visit.day <= @entry(inspection.decision_id).day { continue }
+      if @leading_to(inspection.decision_id, mine, visit.day).is_empty() { continue }
+
+      left -= hours
+      inspection.hours_done += hours
+      inspection.visits.push(Share { visit_id: visit.id, hours })
+      if inspection.hours_done == inspection.hours_due {
+        inspection.status = "done"
+        inspection.done_on = march(visit.day)
+      }
+    }
+  }
+
+  found.sorted_by(item => (item.due_by[..], item.decision_id, item.mine.id))
+}
+
 // ## Driving the server
 
 fn pick(edit rng: Rng, ids: [Int]) -> Int { ids[rng.below(ids.size)] }
@@ -358,9 +460,9 @@ fn Model.withdraw_one(edit self, staff: Office, edit rng: Rng) {
   reply = match noted.event {
     :operator(_, _) | :parents(_, _) => withdraw(staff.registrar, noted.id)
     :visit(_, _) | :fix(_) => withdraw(staff.inspector, noted.id)
-    :policy(_) => withdraw(staff.supervisor, noted.id)
+    :policy(_) | :order(_, _, _) | :release(_, _) => withdraw(staff.supervisor, noted.id)
     :citation(_) | :step(_, _) => withdraw(staff.officer, noted.id)
-    :decision => {
+    :decision(_) => {
       expect refusal(withdraw(staff.supervisor, noted.id)) == "409 permanent"
       return
     }
@@ -395,7 +497,7 @@ fn Model.decide(edit self, staff: Office, edit rng: Rng) -> Int {
   }
 
   reply = staff.decide()
-  @note(reply, @today, :decision)
+  @note(reply, @today, :decision(@listed_today()))
   added(reply)
 }
 
@@ -418,7 +520,7 @@ fn shown_ids(staff: Office, path: Str) -> List<Int> {
 // A list of what has happened stops at the day that's asked about. One of control or thresholds
 // also has those that were still to start.
 fn Model.expect_lists(self, staff: Office, query: Str, day: Int) {
-  expect shown_ids(staff, "/decisions{query}") == @ids_until(day, event => event is :decision)
+  expect shown_ids(staff, "/decisions{query}") == @ids_until(day, event => event is :decision(_))
   expect shown_ids(staff, "/policies{query}") == @ids_until(last_day, event => event is :policy(_))
   for mine in @mines {
     expect shown_ids(staff, "/mines/{mine}/visits{query}")
@@ -463,17 +565,17 @@ fn Model.expect_decision(self, staff: Office, id: Int) {
   }
 }
 
+fn registered(staff: Office) -> Model {
+  Model {
+    companies: ["A", "B", "C", "D"].map(number => staff.company(number)),
+    mines: ["M", "N"].map(number => added(staff.registrar.post("/mines", office.listing(number)))),
+  }
+}
+
 test "the server agrees with a plain model, now and as of earlier entries" (seed: sim.Seed) {
   set_time_limit(120s)
   with_office(staff => {
-    var rng = random.new(seed)
-    var model = Model {
-      companies: ["A", "B", "C", "D"].map(number => staff.company(number)),
-      mines: ["M", "N"].map(
-        number => added(staff.registrar.post("/mines", office.listing(number)))
-      ),
-    }
-
+    var rng = random.new(seed), model = registered(staff)
     model.set_policy(staff, edit rng, 1)
     for mine in copy model.mines {
       (company, day) = (pick(edit rng, model.companies), 1 + rng.below(3))
@@ -498,5 +600,98 @@ test "the server agrees with a plain model, now and as of earlier entries" (seed
         snapshot.expect_agreement(staff, "?as_of={decision}&on={march(day)}", day)
       }
     }
+  })
+}
+
+// Tries an order or a release for any decision, which the server may have to refuse.
+fn Model.follow_through(edit self, staff: Office, edit rng: Rng) {
+  decision = @entry(pick(edit rng, @ids_until(@today, event => event is :decision(_))))
+  if rng.below(2) == 0 {
+    @order(staff, edit rng, decision)
+  } else {
+    @release(staff, edit rng, decision)
+  }
+}
+
+fn Model.order(edit self, staff: Office, edit rng: Rng, decision: Noted) {
+  (hours, due_by) = (1 + rng.below(12), decision.day + rng.below(5))
+  reply = staff.order(decision.id, Hours.units(hours * 100), march(due_by))
+  if due_by <= decision.day {
+    expect refusal(reply) == "409 out_of_order"
+  } else if @history.any(noted => noted.event is :order(id, _, _) and id == decision.id) {
+    expect refusal(reply) == "409 already_ordered"
+  } else {
+    @note(reply, decision.day, :order(decision.id, hours, due_by))
+  }
+}
+
+fn Model.release(edit self, staff: Office, edit rng: Rng, decision: Noted) {
+  company = pick(edit rng, @companies)
+  reply = staff.release(decision.id, company)
+  if not (decision.event is :decision(listed) and listed.has(company)) {
+    expect refusal(reply) == "409 not_listed"
+  } else if @history.any(noted => noted.event == :release(decision.id, company)) {
+    expect refusal(reply) == "409 already_released"
+  } else if @policy(@today) is none {
+    expect refusal(reply) == "409 no_policy"
+  } else if @listed_today().has(company) {
+    expect refusal(reply) == "409 still_listed"
+  } else {
+    @note(reply, @today, :release(decision.id, company))
+  }
+}
+
+// Goes through all of the pages.
+fn shown_inspections(staff: Office, query: Str) -> List<Inspection> {
+  var found = List<Inspection>(), after = ""
+  loop {
+    page = json.decode<Inspections>(staff.get("/inspections?{query}&limit=3&after={after}").body)
+    found.extend(page.items)
+    after = page.next else return found
+  }
+}
+
+fn Model.expect_inspections(self, staff: Office, as_of: Int) {
+  for day in 2..=@today {
+    expect shown_inspections(staff, "as_of={as_of}&on={march(day)}") == @inspections(day)
+  }
+
+  for company in @companies {
+    expect shown_inspections(staff, "as_of={as_of}&company_id={company}")
+      == @inspections(@today).filter(inspection => inspection.company_ids.has(company))
+  }
+}
+
+test "closer inspections agree with the model, on each day and as of earlier entries" (
+  seed: sim.Seed,
+) {
+  set_time_limit(120s)
+  with_office(staff => {
+    var rng = random.new(seed), model = registered(staff)
+
+    // Early citations give the first decisions someone to list.
+    model.set_policy(staff, edit rng, 1)
+    for mine in copy model.mines {
+      company = pick(edit rng, model.companies)
+      model.note(staff.sell(mine, company, march(1)), 1, :operator(mine, company))
+      for _ in 0..2 { model.inspect(staff, edit rng, mine, 1) }
+    }
+
+    var snapshots = List<(Int, Model)>()
+    for today in [3, 4, 6, 8, 9] {
+      move_clock(24h * (today - model.today))
+      model.today = today
+      _ = model.decide(staff, edit rng)
+      for mine in copy model.mines { model.inspect(staff, edit rng, mine, today - rng.below(2)) }
+      for _ in 0..6 {
+        model.step(staff, edit rng)
+        model.follow_through(staff, edit rng)
+      }
+
+      if today is 6 | 9 { snapshots.push((model.decide(staff, edit rng), copy model)) }
+    }
+
+    model.expect_agreement(staff, "", model.today)
+    for (as_of, snapshot) in snapshots { snapshot.expect_inspections(staff, as_of) }
   })
 }
