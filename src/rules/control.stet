@@ -124,11 +124,33 @@ pub fn Control.companies_over(self, mine_id: Int, day: Date) -> List<Int> {
 // The same companies have been over the mine from the result to `day`. It's none if the mine has
 // yet to have an operator.
 pub fn Control.unchanged_since(self, mine_id: Int, day: Date) -> Date? {
-  var since = (try @operator_on(mine_id, day)).since
-  for company_id in @companies_over(mine_id, day) {
-    if @parents_on(company_id, day) is some(record) and record.since > since {
-      since = record.since
+  claim (result is none) == (@operator_on(mine_id, day) is none)
+  claim if result is some(start) { start <= day }
+  claim every earlier: Date, id: Int {
+    if result is some(start)
+        and start <= earlier <= day
+        and @companies_over(mine_id, earlier) returns then {
+      then.has(id) == @companies_over(mine_id, day).has(id)
     }
+  }
+
+  var since = (try @operator_on(mine_id, day)).since
+  companies = @companies_over(mine_id, day)
+  for at, company_id in companies {
+    invariant @operator_on(mine_id, day) is some(record) and record.since <= since <= day
+    invariant every id in companies[..at] {
+      if @parents_on(id, day) is some(record) { record.since <= since }
+    }
+
+    if @parents_on(company_id, day) is some(record) { since = max(since, record.since) }
+  }
+
+  prove every earlier: Date, id: Int {
+    if since <= earlier <= day and @companies_over(mine_id, earlier) returns then {
+      then.has(id) == companies.has(id)
+    }
+  } by {
+    if since <= earlier <= day { same_companies_until_a_start(self, mine_id, earlier, day) }
   }
 
   since

@@ -46,6 +46,34 @@ proof fn same_records_same_companies(one: Control, other: Control, mine_id: Int,
   chain_is_within(other, day, others, ones)
 }
 
+// The records that put companies over the mine on `day` had all started by `earlier`.
+proof fn same_companies_until_a_start(control: Control, mine_id: Int, earlier: Date, day: Date) {
+  require control.operator_on(mine_id, day) is some(record) and record.since <= earlier <= day
+  require every id in control.companies_over(mine_id, day) {
+    if control.parents_on(id, day) is some(record) { record.since <= earlier }
+  }
+
+  claim every id: Int {
+    control.companies_over(mine_id, earlier).has(id) == control.companies_over(mine_id, day).has(id)
+  }
+
+  (then, now) = (control.companies_over(mine_id, earlier), control.companies_over(mine_id, day))
+  prove control.operator_on(mine_id, earlier) == control.operator_on(mine_id, day) by {
+    if control.operators.get(mine_id) is some(filed) {
+      dated.only_a_start_changes_it(filed, earlier, day)
+    }
+  }
+
+  prove every id in now {
+    control.parents_on(id, earlier) == control.parents_on(id, day)
+  } by {
+    if control.parents.get(id) is some(filed) { dated.only_a_start_changes_it(filed, earlier, day) }
+  }
+
+  chain_is_within(control, earlier, then, now)
+  chain_is_within(control, day, now, then)
+}
+
 // A group that has a chain's first company, and the parents of all its members, has the whole
 // chain.
 proof fn chain_is_within(control: Control, day: Date, chain: [Int], group: [Int]) {
