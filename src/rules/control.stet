@@ -136,11 +136,8 @@ pub fn Control.unchanged_since(self, mine_id: Int, day: Date) -> Date? {
 
   var since = (try @operator_on(mine_id, day)).since
   companies = @companies_over(mine_id, day)
-  for at, company_id in companies {
+  for company_id in companies {
     invariant @operator_on(mine_id, day) is some(record) and record.since <= since <= day
-    invariant every id in companies[..at] {
-      if @parents_on(id, day) is some(record) { record.since <= since }
-    }
 
     if @parents_on(company_id, day) is some(record) { since = max(since, record.since) }
   }

@@ -174,6 +174,4 @@ pub proof fn selling_a_hazard_avoids_nothing(
   require control.companies_over(hazard.mine_id, hazard.occurred_on).has(seller_id)
   require control.companies_over(hazard.mine_id, day) returns _
   claim order.covers(ties_to(control, hazard.mine_id, hazards, window), day)
-
-  prove is_tied(ties_to(control, hazard.mine_id, hazards, window), seller_id, day)
 }

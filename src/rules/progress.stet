@@ -81,7 +81,6 @@ pub fn inspections(orders: [Order], ties: [Tie], visits: [Visit], on: Date) -> L
 
   var unspent = visits.sorted_by(visit => (visit.day, visit.id)), found = List<Inspection>()
   for at, order in orders {
-    invariant every visit in unspent { visit.hours >= 0 }
     invariant every id: Int {
       found.sum(inspection => share_of(inspection.visits, id)) + hours_in(unspent, id)
         == hours_in(visits, id)
@@ -96,9 +95,9 @@ pub fn inspections(orders: [Order], ties: [Tie], visits: [Visit], on: Date) -> L
         == if done.covering_companies(ties, min(done.due_by, on)).is_empty() { 0 } else { 1 }
     }
 
+    // The decisions' ids rise, so this order has no inspection yet, and adds to no other's count.
     prove every done in orders[..at] { done.decision_id < order.decision_id }
     prove every inspection in found { inspection.decision_id < order.decision_id }
-    prove found.count(inspection => inspection.decision_id == order.decision_id) == 0
     if inspect(order, ties, edit unspent, on) is some(inspection) { found.push(inspection) }
   }
 

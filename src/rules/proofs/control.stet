@@ -58,11 +58,7 @@ proof fn same_companies_until_a_start(control: Control, mine_id: Int, earlier: D
   }
 
   (then, now) = (control.companies_over(mine_id, earlier), control.companies_over(mine_id, day))
-  prove control.operator_on(mine_id, earlier) == control.operator_on(mine_id, day) by {
-    if control.operators.get(mine_id) is some(filed) {
-      dated.only_a_start_changes_it(filed, earlier, day)
-    }
-  }
+  prove control.operator_on(mine_id, earlier) == control.operator_on(mine_id, day)
 
   prove every id in now {
     control.parents_on(id, earlier) == control.parents_on(id, day)
