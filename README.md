@@ -1,8 +1,8 @@
 # Mine records
 
-An HTTP service for a mines inspectorate. It charges each violation to whoever controlled the mine that day, lists the companies that meet the inspectorate's thresholds for closer inspection, and rebuilds the evidence for any earlier decision.
+An HTTP service for a mines inspectorate. It charges each violation to whoever controlled the mine that day, lists the companies that meet the inspectorate's thresholds for closer inspection, follows those inspections through, and rebuilds the evidence for any earlier decision.
 
-Every record is a numbered entry in a ledger in Postgres, and is never changed. Repeat status is worked out from the entries each time that it's asked for. NOTES.md has the rules, and the questions that the owner has settled.
+Every record is a numbered entry in a ledger in Postgres, and is never changed. Repeat status and closer inspections are worked out from the entries each time that they're asked for. NOTES.md has the rules, and the questions that the owner has settled.
 
 ## Running it
 
@@ -13,7 +13,7 @@ It needs Postgres 14 or later. `stet build` writes tmp/main, and the second line
 
 In production, set `DATABASE_URL` and run the program itself. `TIME_ZONE`, such as `Australia/Perth`, decides which day is today, and is UTC by default. `HOST`, `PORT` and `HOSTS` say where it listens, and which names it answers to.
 
-To upgrade from a release without `count_by`, stop that one first. It would go on counting withdrawn citations, and in the old way, so it won't start on an upgraded database.
+To upgrade from a release without `count_by`, stop that one first. It would go on counting withdrawn citations, and in the old way, so it won't start on an upgraded database. A release without orders does start, but answers 500 to a read of `/entries` that includes an order or a release, so stop it before those are entered.
 
 With the same `ADMIN_TOKEN`, this enters a violation on an empty database, sells the mine, and shows that the seller is listed while the buyer has the hazard:
 
@@ -58,6 +58,8 @@ Every request needs a bearer token. A write answers 201 with its entry's `id`, a
 | | `/entries/:id/withdrawal`, for a mistaken citation | `reason` |
 | `supervisor` | `/policies` | `since`, `window_days`, `min_violations`, `min_per_100_hours`, `appeal_days`, and optionally `count_by` |
 | | `/decisions`, which adopts today's list | `reason` |
+| | `/decisions/:id/order` | `hours` (for each mine), `due_by` |
+| | `/decisions/:id/releases` | `company_id`, `reason` |
 | The role that made it | `/entries/:id/withdrawal`, for any other mistake | `reason` |
 
 A citation's appeal steps and its fix have to be withdrawn before it can be, or the answer is 409 `citation_in_use`. Its number is then free for a new citation.
@@ -70,6 +72,7 @@ An `admin` adds staff with `POST /accounts` (`name`, `role`), lists them with `G
 | `/companies/:id/evidence` | A company's figures, with the citations, appeals, visits and records of control behind them |
 | `/decisions`, `/decisions/:id` | The lists that were adopted |
 | `/decisions/:id/evidence/:company_id` | The evidence as it was then, whether or not the company was listed |
+| `/inspections` | The closer inspections that have been ordered, and how each stands |
 | `/companies/:id/hazards`, `/mines/:id/hazards` | Unfixed hazards |
 | `/citations/:id`, `/mines/:id/citations` | Whose a citation is, its appeal, and who holds its hazard |
 | `/mines/:id/control` | The operator and all of its parents |
@@ -89,6 +92,25 @@ The thresholds in force on the day that's asked about say, in `count_by`, which 
 
 Thresholds from before there was a choice keep `violation_day`, so to change over, a supervisor posts them again. Replies show `count_by` only when it's `final_day`.
 
+## Closer inspections
+
+An **order** applies from its decision's day, whenever it's entered. `due_by` has to be after that day (409 `out_of_order`), and a decision has one standing order at most (`already_ordered`). A **release** takes a company out of one decision from today on. It's refused with 409 `not_listed`, `already_released` or `still_listed`, in that order. Nothing else takes a company out, not even a won appeal.
+
+An order covers a mine on a day if one of its companies is over the mine, or is charged with a citation there that had been issued by then and wasn't fixed before that day. It has one inspection for each mine that it covers on any day from the decision's to `due_by`.
+
+A visit can serve an inspection if it's after the decision's day, on a day when the order covers the mine, even past `due_by`. Visits go by day and then id, and each one's hours fill the earliest decision's inspection first.
+
+`GET /inspections` is sorted by `due_by`, then decision, then mine. The filters `status`, `decision_id`, `mine_id` and `company_id` combine.
+
+| An item's | Is |
+|-|-|
+| `decision_id`, `due_by`, `hours_due` | What was ordered |
+| `mine`, `operator_id` | The mine's `id`, `number` and `name`, and who runs it on the day that's asked about |
+| `company_ids` | Each company through which the order has covered the mine so far, up to `due_by` |
+| `hours_done`, `visits` | Its hours, and the `visit_id` and `hours` of each share |
+| `status` | The first that fits: `done` if it has all its hours, `lapsed` if the order doesn't cover the mine that day, `overdue` after `due_by`, or `open` |
+| `done_on` | Only when it's done, the day of the visit that completed it |
+
 ## What's proved, and what's tested
 
 Proved, of the calculations in src/rules, for whatever records they're given:
@@ -100,15 +122,18 @@ Proved, of the calculations in src/rules, for whatever records they're given:
 - **Slow appeals.** Under `final_day`, a citation whose last appeal step upheld it counts from that day for exactly `window_days`, whenever it occurred.
 - **The list.** A company is listed exactly when it has at least `min_violations`, and at least `min_per_100_hours` for every 100 hours. Nothing is rounded. Each is listed once, with the most violations first, and ties go by id.
 - **Evidence.** The visits and citations that are picked for a company's evidence are just those charged to it that are in its figures or happened in the window, and they add up to its figures. The records of control that are picked are just those that say who was over each of those mines on the day.
+- **Orders.** From its decision's day, an order covers a mine just when a listed company that's not yet released is over it, or is charged with a citation there that had been issued and wasn't fixed before that day. So no sale takes a mine out of an order while such a hazard is unfixed. The companies that are found to have led to a mine by a given day are exactly those.
+- **Inspections.** Given one mine, an order has one inspection of it if it has covered it by `due_by`, and otherwise none. A visit's shares never add up to more than its hours. An inspection's hours are the sum of its shares, and never more than it's due. It's `done` just when it has them all, and otherwise `lapsed`, `overdue` or `open` as above. Which visits serve it, in what order, and on which day it was done are only tested.
 
 It's also proved that the tables of visits and citations are only opened for writing to an inspector, those of control to a registrar, and that of appeals to an appeals officer. Each other table of records needs the role that src/ledger.stet gives it. The ledger only lets an appeals officer withdraw a citation, and any other entry only the role that makes that kind. That the route hands it the right entry is only tested.
 
-The proofs say nothing of a call that panics or never ends, and they stop at the SQL. So these are only tested, by examples and against a plain model, which compares the records in each reply over random histories of sales, policies, appeals and withdrawals:
+The proofs say nothing of a call that panics or never ends, and they stop at the SQL. So these are only tested, by examples and against a plain model, which compares the records in each reply over random histories of sales, policies, appeals, orders, releases and withdrawals:
 - The routes hand those calculations the right records and days, and act on their answers. That includes finding the older citations that are still under appeal or became final in the window, finding a citation's fix, and leaving fixed hazards out of the lists.
+- The list of inspections has each covered mine once for each order, with the right companies, and orders and releases are refused just when they should be.
 - A withdrawal takes effect, unless it would leave a visit or a violation with no operator, a loop of owners, a gap in an appeal, or an appeal step or a fix with no citation.
 - `as_of` and a decision's evidence never change, whatever is entered or withdrawn afterward. Some replies are also compared with what earlier releases gave, in src/golden.
 
-Examples alone test the roles for the other kinds of record, signing in, the end of a token, that no two standing citations share a number, pages, writes that race, lost replies and crashes.
+Examples alone test the roles for the other kinds of record, signing in, the end of a token, that no two standing citations share a number, most filters and pages, writes that race, lost replies and crashes.
 
 Checked at run time:
 - The database refuses to update or delete a record. It doesn't stop another program from adding a row under an earlier entry's number, which can change a decision's evidence.
@@ -124,5 +149,7 @@ Checked at run time:
 test/national_scale.py runs the built program on 15,000 mines, with 200,000 visits and as many citations in the window, 40,000 withdrawals, and the least working memory that Postgres allows. The list takes 2 to 3 seconds, and other writes wait that long while a decision is made.
 
 Under `final_day`, finding the open appeals takes one pass over the appeal steps in Postgres, and long-settled citations aren't loaded. slow/settled_years.py, which the gate doesn't run, adds 2 million of those with 1.3 million steps. The list then takes about a second longer.
+
+A page of inspections takes 1 to 2 seconds at the size of test/national_scale.py, with four year-old orders that each cover every mine. Each page works out every inspection, so the time grows with the orders, the visits since the earliest of their decisions, and the citations at those mines. With the 2 million older citations it's about 7 seconds, fixed or not. `mine_id` or `company_id` limits the work to those mines. A release adds up one company's figures, and other writes wait for that.
 
 A company's evidence comes in one reply, and gets a 507 if it needs over 1 GB to build. That takes about 100,000 citations with descriptions of 5,000 characters. With 500 characters, 200,000 fit.
