@@ -1,8 +1,7 @@
 # Notes
 
 ## Open questions
-- May a company be released while no thresholds are in force? There's then no list to show that it's off, so for now that gets 409 `no_policy`, after the checks for `not_listed` and `already_released`.
-- Does an inspection's `operator_id` belong beside `mine`, or inside it? For now it's beside it, so `mine` reads as it does in the register.
+- What should reinstating a citation do when another standing citation has taken its number, as when an inspector has already typed it in again? The ticket lists no such refusal, but bringing it back would break rule 9, and could count one violation twice. So for now that gets 409 `number_taken`, after the check for `no_operator`. The officer can withdraw the other citation, and then reinstate this one.
 
 ## Rules that must always hold
 1. A violation belongs to whoever ran the mine on the day that it occurred, and to that company's parents on that day. Selling the mine or the company never moves it to the buyer.
@@ -11,7 +10,7 @@
 4. Each citation counts once in a parent company's total, however many ways the parent controls the mine.
 5. A company is listed for closer inspection exactly when it meets the inspectorate's own thresholds.
 6. An earlier decision, its evidence and every `as_of` answer read the same for ever, whatever is entered or corrected afterward, and whichever release they date from.
-7. Only inspectors enter visits and citations, only registry staff record control, and only appeals officers decide appeals or withdraw citations.
+7. Only inspectors enter visits and citations, only registry staff record control, and only appeals officers decide appeals, or withdraw or reinstate citations.
 8. Under `final_day`, with the window's length unchanged, a violation that's upheld and not appealed again counts for one whole window from the ruling, however long the appeal took.
 9. No two standing citations share a number, even when requests race.
 10. Only supervisors enter or withdraw orders and releases. A decision has at most one standing order, and one standing release of each company, even when requests race.
@@ -19,6 +18,7 @@
 12. An order has exactly one inspection for each mine that it covered from the decision's day to `due_by`, however many listed companies lead there.
 13. Selling a mine doesn't take it out of an order while it has an unfixed hazard that's charged to one of the order's companies.
 14. Orders and releases change no company's figures, no decision and no evidence.
+15. A reinstated citation counts just as it would have if it had never been withdrawn.
 
 ## Settled by the owner
 - An upheld citation counts at once, though the ruling can be appealed.
@@ -28,6 +28,8 @@
 - One registrar may backdate a sale, even if that moves a violation that's on record to the buyer.
 - An admin is trusted with everyone's token.
 - Whoever can write directly to the database is trusted too, so it has no insert rules, and evidence has no digest.
+- A release while no thresholds are in force gets 409 `no_policy`, after the checks for `not_listed` and `already_released`.
+- An inspection's `operator_id` is beside `mine`, and not inside it.
 
 ## Other rules
 - Control changes at the start of its day, so a violation on the day of a sale is the buyer's.
@@ -43,9 +45,12 @@
 - Under `final_day`, a final citation counts while the day that it last became final is in the window. That's the day of the latest ruling that upheld it or, if it hasn't been appealed, the day after its deadline. So one that has counted can count again after a late or a second appeal. `under_appeal` has all that are under appeal, however old. Evidence shows the citations that count, are under appeal or occurred in the window.
 - Under `violation_day`, the figures and the evidence have only the citations that occurred in the window.
 - Either way, hours go by the days of the visits.
-- An official number is used once among companies, once among mines and once among the citations that haven't been withdrawn.
-- Records of control, thresholds, visits, citations, fixes, orders, releases and a citation's last appeal step can be withdrawn. Companies, mines, decisions and withdrawals can't.
+- An official number is used once among companies, once among mines and once among the standing citations.
+- Records of control, thresholds, visits, citations, fixes, orders, releases and a citation's last appeal step can be withdrawn. Companies, mines, decisions, withdrawals and reinstatements can't.
 - A citation can't be withdrawn while it has an appeal step or a fix that isn't withdrawn. Once it is, it's gone from every day's figures, evidence and lists, and needs no operator. Its visit stands. Only the ledger, earlier decisions and an earlier `as_of` still show it.
+- A withdrawn citation can be reinstated any number of times, even if its visit has been withdrawn, so long as the mine has an operator for the violation's day. It comes back unchanged for every day, and its time to appeal has run on meanwhile. No other kind of record can be reinstated.
+- Reinstating a citation undoes nothing that was entered while it was withdrawn. A decision or an `as_of` from then still leaves it out, and a release from then stands.
+- Every withdrawal of a citation has the citation's id in `withdraws`, even one that follows a reinstatement.
 - Withdrawing a visit takes away its hours, but its citations stand. To correct the hours, withdraw the visit and enter it again.
 - A withdrawal is refused if it would leave a visit or a violation with no operator, or close a loop of owners.
 - `as_of` without `on` shows the day on which that entry was made.
