@@ -252,5 +252,13 @@ pub Migrations is db.Schema {
     ),
     db_rules.on_update("release_record_is_final", "release_record", "false"),
     db_rules.on_delete("release_record_is_kept", "release_record", "false"),
+    db.step(
+      "index_entry_by_withdraws",
+      "create index concurrently if not exists entry_by_withdraws on entry (withdraws) where withdraws is not null",
+    ),
+    // A citation that's reinstated can be withdrawn again. An older build needs this index to add
+    // any entry.
+    db.step("allow_repeated_withdrawals", "drop index concurrently if exists withdrawn_once")
+      .block_rollback(),
   ]
 }

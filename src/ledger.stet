@@ -127,7 +127,18 @@ pub fn withdraw(edit tx: Tx, caller: Writer, mistake: Entry, reason: Str) -> Vie
   role = mistake.kind.withdrawer
   if caller.role != Int(role) { fail error.forbidden("that needs the role {role}") }
 
-  add_entry(edit tx, caller, mistake.kind, Withdrawal { entry_id: mistake.id, reason })
+  view = add_entry(edit tx, caller, mistake.kind, Withdrawal { entry_id: mistake.id, reason })
+  if was_withdrawn(edit tx, view, mistake.id) {
+    fail error.conflict("that entry has already been withdrawn", code: "already_withdrawn")
+  }
+
+  view
+}
+
+// Whether the record was withdrawn when the viewpoint's own entry was begun.
+fn was_withdrawn(edit tx: Tx, view: Viewpoint, record_id: Int) -> Bool {
+  before = Viewpoint { as_of: view.as_of - 1, on: view.on }
+  tx.one<Int>("select id from {entries(before)} where withdraws = {record_id}") is not none
 }
 
 data Withdrawal { entry_id: Int, reason: Text }
@@ -141,12 +152,10 @@ fn add_entry(edit tx: Tx, caller: Writer, kind: Kind, withdrawal: Withdrawal?) -
   now = Clock.now()
   today = day_of(now)
   (withdraws, reason) = (withdrawal?.entry_id, withdrawal?.reason)
-  _ = tx.execute_one<Int>("""
+  tx.execute("""
     insert into {Entry.rows()} (id, kind, account_id, recorded_at, recorded_on, withdraws, reason)
     values ({id}, {kind}, {caller.account_id}, {now}, {today}, {withdraws}, {reason})
-    on conflict (withdraws) where withdraws is not null do nothing returning id
     """)
-    else fail error.conflict("that entry has already been withdrawn", code: "already_withdrawn")
 
   Viewpoint { as_of: id, on: today }
 }

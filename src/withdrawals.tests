@@ -1,6 +1,7 @@
 import keys
 import tasks
 import server/scenarios
+import ./access { Role }
 import ./office { added, refusal, with_office, withdraw }
 
 with scenarios, Keys, keys.KeyChecks = office.fake_keys()
@@ -195,5 +196,21 @@ test "a citation's withdrawal races its appeal or its fix, and only one gets in"
 
     expect statuses is (201, 404) | (409, 201)
     expect staff.get("/citations/{cited}").status() == if statuses.0 == 201 { 404 } else { 200 }
+  })
+}
+
+test "several people withdraw one record at once, and only one gets in" {
+  with_office(staff => {
+    _ = added(staff.set_policy())
+    visit = added(staff.visit(staff.mine("PIT", staff.company("ACME")), "2026-06-01"))
+    cited = added(staff.cite(visit, "9001"))
+    (record, role) = each((visit, Role.inspector), (cited, Role.appeals_officer))
+
+    // One person's requests take turns by their token, so this needs several.
+    people = ["ann", "bob", "cat"].map(name => office.hire(name, role))
+    replies = simulate(only: [], () => tasks.map_index(3, i => withdraw(people[i], record)))
+    expect replies.filter(reply => reply.status() != 201).map(reply => refusal(reply))
+      == ["409 already_withdrawn", "409 already_withdrawn"]
+    expect staff.get("/entries").int_at("items.size") == cited + 1
   })
 }
