@@ -19,6 +19,8 @@ fn valid_requests(staff: Office) -> Requests {
   visit = added(staff.visit(mine, "2026-06-01"))
   cited = added(staff.cite(visit, "C1"))
   _ = added(staff.cite(visit, "C0"))
+  withdrawn = added(staff.cite(visit, "C3"))
+  _ = added(withdraw(staff.officer, withdrawn))
   decision = added(staff.decide())
   _ = added(staff.set_policy(min_violations: 9))  // so that the company can be released
   policy = `{"since":"2026-01-01","window_days":9,"min_violations":1,"min_per_100_hours":1,"appeal_days":9}`
@@ -40,6 +42,7 @@ fn valid_requests(staff: Office) -> Requests {
       "/citations/{cited}/appeal",
       `{"action":"filed","day":"2026-06-01","reason":"No"}`,
     ),
+    (staff.officer, "/citations/{withdrawn}/reinstatement", `{"reason":"Wrong digit"}`),
     (staff.supervisor, "/policies", policy),
     (staff.supervisor, "/decisions", `{"reason":"Review"}`),
     (staff.supervisor, "/decisions/{decision}/order", `{"hours":10,"due_by":"2027-03-31"}`),
@@ -140,7 +143,8 @@ fn fill(staff: Office, prefix: Str) {
   (operator, parent) = (staff.company("{prefix}-OP"), staff.company("{prefix}-PARENT"))
   _ = staff.company("{prefix}-UNLISTED")
   _ = added(staff.set_parents(operator, [parent]))
-  cited = staff.violation(staff.mine("{prefix}-PIT", operator), "2026-06-01")
+  mine = staff.mine("{prefix}-PIT", operator)
+  cited = staff.violation(mine, "2026-06-01")
   _ = added(staff.appeal(cited, :filed, "2026-06-02"))
   _ = added(staff.appeal(cited, :upheld, "2026-06-03"))
   _ = added(withdraw(staff.inspector, added(staff.fix(cited, "2026-06-03"))))
@@ -150,6 +154,12 @@ fn fill(staff: Office, prefix: Str) {
   lenient = added(staff.set_policy(min_violations: 9))
   _ = added(staff.release(decision, parent))
   _ = added(withdraw(staff.supervisor, lenient))
+
+  // This ends up withdrawn, so that the search below has one to reinstate.
+  doubtful = staff.violation(mine, "2026-06-02")
+  _ = added(withdraw(staff.officer, doubtful))
+  _ = added(office.reinstate(staff.officer, doubtful))
+  _ = added(withdraw(staff.officer, doubtful))
 }
 
 const record_tables: [Literal] = [

@@ -6,6 +6,7 @@ import sql
 import time { Date }
 import server/db { Page, Tx }
 import server/http { Created }
+import server/row
 import server/verbs { Verbs }
 import ./access { Router, Writer }
 import ./appeals
@@ -71,6 +72,12 @@ fn add_citation(caller: Writer, edit tx: Tx, id: Int, new: NewCitation) -> Creat
   })
 
   Created(Added { id: draft.id })
+}
+
+// A citation needs no operator while it's withdrawn, so the mine may have lost that one since.
+pub fn check_reinstated(edit tx: Tx, view: Viewpoint, id: Int) {
+  cited = row.required(tx.find<Citation>(records.citations(view), id))
+  _ = ownership.controllers(edit tx, view, cited.mine_id, cited.occurred_on)
 }
 
 // Refuses to withdraw a citation that other records rest on.

@@ -260,5 +260,14 @@ pub Migrations is db.Schema {
     // any entry.
     db.step("allow_repeated_withdrawals", "drop index concurrently if exists withdrawn_once")
       .block_rollback(),
+    // An older build would go on leaving a reinstated citation out.
+    db.step(
+      "add_reinstatements",
+      "alter table entry add column reinstates bigint references citation",
+    ).block_rollback(),
+    db.step(
+      "index_entry_by_reinstates",
+      "create index concurrently if not exists entry_by_reinstates on entry (reinstates, id) where reinstates is not null",
+    ),
   ]
 }

@@ -43,11 +43,15 @@ pub data Entry is Json, Row {
   account_id: Int,
   recorded_at: Moment,
   recorded_on: Date,
-  withdraws: Int?,  // an earlier entry of the same kind, which was a mistake
-  reason: Text?,    // for the withdrawal
+  withdraws: Int?,   // an earlier entry of the same kind, which was a mistake
+  reinstates: Int?,  // a citation, which was withdrawn by mistake
+  reason: Text?,     // for either of those
 }
 
 Entry is tables.Shared { name = "entry" }
+
+// Whether it only withdraws or reinstates another entry, and so has no record of its own.
+pub fn Entry.is_correction(self) -> Bool { @withdraws is not none or @reinstates is not none }
 
 // ## Reading
 
@@ -95,6 +99,15 @@ pub fn entries(view: Viewpoint) -> sql.Rows<Entry> {
   Entry.rows().where("id <= {view.as_of}").read_only()
 }
 
+// The withdrawals that no reinstatement has undone. src/records says why this has `is false`.
+pub fn withdrawals_in_force(view: Viewpoint) -> sql.Rows<Entry> {
+  entries(view).where("""
+    withdraws is not null and exists (
+      select 1 from {entries(view)} later where later.reinstates = entry.withdraws and later.id > entry.id
+    ) is false
+    """)
+}
+
 fn day_of(moment: Moment) -> Date { settings.Given<Zone>.get().to_local(moment).date }
 
 // ## Writing
@@ -127,9 +140,27 @@ pub fn withdraw(edit tx: Tx, caller: Writer, mistake: Entry, reason: Str) -> Vie
   role = mistake.kind.withdrawer
   if caller.role != Int(role) { fail error.forbidden("that needs the role {role}") }
 
-  view = add_entry(edit tx, caller, mistake.kind, Withdrawal { entry_id: mistake.id, reason })
+  view = add_entry(edit tx, caller, mistake.kind, Correction { withdraws: mistake.id, reason })
   if was_withdrawn(edit tx, view, mistake.id) {
     fail error.conflict("that entry has already been withdrawn", code: "already_withdrawn")
+  }
+
+  view
+}
+
+// Returns today, with the citation back. There's no draft, so the officer doesn't get to add one.
+pub fn reinstate(edit tx: Tx, caller: Writer, citation_id: Int, reason: Str) -> Viewpoint {
+  role = Role.appeals_officer
+  if caller.role != Int(role) { fail error.forbidden("that needs the role {role}") }
+
+  found = tx.find<Entry>(Entry.rows(), citation_id)
+  if not (found is some(entry) and entry.kind == :citation and not entry.is_correction()) {
+    fail error.not_found("there's no citation {citation_id}")
+  }
+
+  view = add_entry(edit tx, caller, :citation, Correction { reinstates: citation_id, reason })
+  if not was_withdrawn(edit tx, view, citation_id) {
+    fail error.conflict("that citation is standing", code: "not_withdrawn")
   }
 
   view
@@ -138,23 +169,25 @@ pub fn withdraw(edit tx: Tx, caller: Writer, mistake: Entry, reason: Str) -> Vie
 // Whether the record was withdrawn when the viewpoint's own entry was begun.
 fn was_withdrawn(edit tx: Tx, view: Viewpoint, record_id: Int) -> Bool {
   before = Viewpoint { as_of: view.as_of - 1, on: view.on }
-  tx.one<Int>("select id from {entries(before)} where withdraws = {record_id}") is not none
+  tx.one<Int>("select id from {withdrawals_in_force(before)} where withdraws = {record_id}")
+    is not none
 }
 
-data Withdrawal { entry_id: Int, reason: Text }
+data Correction { withdraws: Int? = none, reinstates: Int? = none, reason: Text }
 
 // The counter's row stays locked until the commit, so changes take turns, what each has checked
 // stays true, and entries are committed in order.
-fn add_entry(edit tx: Tx, caller: Writer, kind: Kind, withdrawal: Withdrawal?) -> Viewpoint {
+fn add_entry(edit tx: Tx, caller: Writer, kind: Kind, correction: Correction?) -> Viewpoint {
   id = row.required(
     tx.execute_one<Int>("update {Counter.rows()} set last_id = last_id + 1 returning last_id")
   )
   now = Clock.now()
   today = day_of(now)
-  (withdraws, reason) = (withdrawal?.entry_id, withdrawal?.reason)
+  (withdraws, reinstates, reason) =
+    (correction?.withdraws, correction?.reinstates, correction?.reason)
   tx.execute("""
-    insert into {Entry.rows()} (id, kind, account_id, recorded_at, recorded_on, withdraws, reason)
-    values ({id}, {kind}, {caller.account_id}, {now}, {today}, {withdraws}, {reason})
+    insert into {Entry.rows()} (id, kind, account_id, recorded_at, recorded_on, withdraws, reinstates, reason)
+    values ({id}, {kind}, {caller.account_id}, {now}, {today}, {withdraws}, {reinstates}, {reason})
     """)
 
   Viewpoint { as_of: id, on: today }

@@ -180,6 +180,10 @@ pub fn withdraw(client: TestClient, entry_id: Int) -> Reply {
   client.post("/entries/{entry_id}/withdrawal", `{"reason":"Entered in error"}`)
 }
 
+pub fn reinstate(client: TestClient, citation_id: Int) -> Reply {
+  client.post("/citations/{citation_id}/reinstatement", `{"reason":"Wrong digit"}`)
+}
+
 // Company A runs the mines M and N, its parent is P, and B runs K. M has an unfixed citation from
 // 2027-01-10, for which decision D lists A and P on 2027-03-01.
 pub data Ids { a: Int, p: Int, b: Int, m: Int, n: Int, k: Int, citation: Int, d: Int }

@@ -101,8 +101,11 @@ pub fn new_visit(draft: Draft) -> Writable<Visits> {
 pub type Citations {}
 Citations is tables.Shared { name = "citation" }
 
+// This is `unwithdrawn`, for the one kind of record that can be reinstated.
 pub fn citations(view: Viewpoint) -> sql.Rows<Citations> {
-  unwithdrawn(Citations.rows(), "citation.id", view)
+  entered(Citations.rows(), view).where("""
+    exists (select 1 from {ledger.withdrawals_in_force(view)} where entry.withdraws = citation.id) is false
+    """)
 }
 
 pub fn new_citation(draft: Draft) -> Writable<Citations> {

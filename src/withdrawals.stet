@@ -1,4 +1,5 @@
-// A mistaken entry is withdrawn by a later one, so earlier viewpoints still see it.
+// A mistaken entry is withdrawn by a later one, so earlier viewpoints still see it. A citation
+// that was withdrawn by mistake is reinstated in the same way.
 import error
 import json { Json }
 import server/db { Tx }
@@ -13,16 +14,17 @@ import ./ownership
 
 pub fn add_routes(edit router: Router) {
   router.change("POST /entries/:id/withdrawal", add_withdrawal)
+  router.change("POST /citations/:id/reinstatement", add_reinstatement)
 }
 
-data NewWithdrawal is Json { reason: Prose }
+data NewCorrection is Json { reason: Prose }
 
-fn add_withdrawal(caller: Writer, edit tx: Tx, id: Int, new: NewWithdrawal) -> Created<Added> {
+fn add_withdrawal(caller: Writer, edit tx: Tx, id: Int, new: NewCorrection) -> Created<Added> {
   before = ledger.latest(edit tx)
   entry =
     tx.find<Entry>(ledger.entries(before), id) else fail error.not_found("there's no entry {id}")
   after = ledger.withdraw(edit tx, caller, entry, new.reason)
-  if entry.withdraws is not none { fail permanent() }
+  if entry.is_correction() { fail permanent() }
 
   // `before` has the record, and `after` has what's left without it.
   match entry.kind {
@@ -39,4 +41,10 @@ fn add_withdrawal(caller: Writer, edit tx: Tx, id: Int, new: NewWithdrawal) -> C
 
 fn permanent() -> error.Error {
   error.conflict("that entry can't be withdrawn", code: "permanent")
+}
+
+fn add_reinstatement(caller: Writer, edit tx: Tx, id: Int, new: NewCorrection) -> Created<Added> {
+  after = ledger.reinstate(edit tx, caller, id, new.reason)
+  citations.check_reinstated(edit tx, after, id)
+  Created(Added { id: after.as_of })
 }
