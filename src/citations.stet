@@ -53,13 +53,7 @@ fn add_citation(caller: Writer, edit tx: Tx, id: Int, new: NewCitation) -> Creat
   appeal_days = policies.policy_on(edit tx, draft.view, visit.day).appeal_days
   appeal_by = visit.day.plus_days(appeal_days) else panic("no visit is near the year 9999")
 
-  // A withdrawn citation's number is free, so no index can check this. The ledger's lock keeps it
-  // true.
-  if tx.one<Int>("select id from {records.citations(draft.view)} where number = {new.number}")
-      is not none {
-    fail error.conflict("another citation has that number", code: "number_taken")
-  }
-
+  refuse_taken_number(edit tx, draft.view, draft.id, new.number)
   tx.insert(records.new_citation(draft), Citation {
     id: draft.id,
     number: new.number,
@@ -74,10 +68,20 @@ fn add_citation(caller: Writer, edit tx: Tx, id: Int, new: NewCitation) -> Creat
   Created(Added { id: draft.id })
 }
 
-// A citation needs no operator while it's withdrawn, so the mine may have lost that one since.
+// A withdrawn citation's number is free, so no index can check this. The ledger's lock keeps it
+// true.
+fn refuse_taken_number(edit tx: Tx, view: Viewpoint, id: Int, number: Str) {
+  if tx.one<Int>("select id from {records.citations(view)} where number = {number} and id <> {id}")
+      is not none {
+    fail error.conflict("another citation has that number", code: "number_taken")
+  }
+}
+
+// While the citation was withdrawn, it may have lost its operator or its number.
 pub fn check_reinstated(edit tx: Tx, view: Viewpoint, id: Int) {
   cited = row.required(tx.find<Citation>(records.citations(view), id))
   _ = ownership.controllers(edit tx, view, cited.mine_id, cited.occurred_on)
+  refuse_taken_number(edit tx, view, id, cited.number)
 }
 
 // Refuses to withdraw a citation that other records rest on.

@@ -377,3 +377,45 @@ test "a citation isn't reinstated without an operator on the violation's day" {
     expect violations(staff, ids.b) == 1
   })
 }
+
+test "a citation that has been typed in again is reinstated only once its copy is withdrawn" {
+  with_withdrawn((staff, ids, _) => {
+    retyped = added(staff.cite(ids.visit, "9001"))
+    expect refusal(reinstate(staff.officer, ids.citation)) == "409 number_taken"
+    expect staff.get("/citations/{ids.citation}").status() == 404 and violations(staff, ids.a) == 1
+
+    _ = added(withdraw(staff.officer, retyped))
+    _ = added(reinstate(staff.officer, ids.citation))
+    expect refusal(staff.cite(ids.visit, "9001")) == "409 number_taken"
+    expect refusal(reinstate(staff.officer, retyped)) == "409 number_taken"
+    expect violations(staff, ids.a) == 1
+  })
+}
+
+test "a citation that has lost both its operator and its number gets `no_operator`" {
+  with_withdrawn((staff, ids, _) => {
+    _ = added(staff.cite(added(staff.visit(staff.mine("N", ids.b), "2027-01-10")), "9001"))
+    _ = added(withdraw(staff.inspector, ids.visit))
+    _ = added(withdraw(staff.registrar, ids.operator_record))
+    expect refusal(reinstate(staff.officer, ids.citation)) == "409 no_operator"
+  })
+}
+
+test "reinstatements and a new citation race for one number, and only one gets in" {
+  with_withdrawn((staff, ids, _) => {
+    retyped = added(staff.cite(ids.visit, "9001"))
+    _ = added(withdraw(staff.officer, retyped))
+    officers = ["ann", "bob", "cat"].map(name => office.hire(name, :appeals_officer))
+    wanted = [ids.citation, ids.citation, retyped]
+    new_at = each(0..4)
+    statuses = simulate(only: [], () => tasks.map_index(4, i => if i == new_at {
+      staff.cite(ids.visit, "9001").status()
+    } else {
+      at = if i < new_at { i } else { i - 1 }
+      reinstate(officers[at], wanted[at]).status()
+    }))
+
+    expect statuses.sorted() == [201, 409, 409, 409]
+    expect staff.get("/mines/{ids.m}/citations").int_at("items.size") == 1
+  })
+}
