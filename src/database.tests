@@ -3,7 +3,7 @@ import sql
 import server/scenarios
 import server/test_db
 import ./main
-import ./office { Office, added, refusal, withdraw }
+import ./office { Office, added, refusal, reinstate, withdraw }
 
 with scenarios, Keys, keys.KeyChecks = office.fake_keys()
 
@@ -86,6 +86,34 @@ test "a decision from before the upgrade can have an order and a release" {
     expect refusal(staff.release(9, 2)) == "409 not_listed"
     _ = added(staff.release(11, 2))
     expect staff.get("/inspections").int_at("items.size") == 0
+    expect_old_replies(staff)
+  })
+}
+
+// Citation 6 was withdrawn, after its appeal, before there were reinstatements.
+const rows_before_reinstatements: Sql = """
+  insert into entry values
+    (10, 'appeal_step', 1, '2027-03-01 08:00Z', '2027-03-01', 8, 'Wrong'),
+    (11, 'appeal_step', 1, '2027-03-01 08:00Z', '2027-03-01', 7, 'Wrong'),
+    (12, 'citation', 1, '2027-03-01 08:00Z', '2027-03-01', 6, 'Wrong');
+  update ledger set last_id = 12
+  """
+
+test "a citation that was withdrawn before the upgrade can be reinstated, and its appeal can't" {
+  inserts = [rows_before_count_by, rows_before_reinstatements]
+  test_db.run(main.main, Migrations.steps[..52], inserts: inserts, () => {
+    staff = office.hire_all()
+    expect refusal(withdraw(staff.officer, 6)) == "409 already_withdrawn"
+    _ = added(reinstate(staff.officer, 6))
+    expect staff.get("/citations/6").body == staff.get("/citations/6?as_of=11").body
+    expect staff.get("/citations/6").int_at("appeal.size") == 0
+    expect staff.get("/citations/6?as_of=12").status() == 404
+    expect reinstate(staff.officer, 7).status() == 404
+
+    _ = added(withdraw(staff.officer, 6))
+    expect staff.get("/entries/12").body
+      == `{"id":12,"kind":"citation","account_id":1,"recorded_at":"2027-03-01T08:00:00.000Z",`
+        + `"recorded_on":"2027-03-01","withdraws":6,"reason":"Wrong"}`
     expect_old_replies(staff)
   })
 }

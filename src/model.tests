@@ -8,7 +8,7 @@ import random { Rng }
 import sim
 import time { Date }
 import server/scenarios { Reply, move_clock }
-import ./office { Office, added, refusal, with_office, withdraw }
+import ./office { Office, added, refusal, reinstate, with_office, withdraw }
 import ./rules/finality { Action, Status }
 import ./rules/thresholds { CountBy, Hours }
 
@@ -24,7 +24,7 @@ data Thresholds is Json {
   count_by: CountBy,
 }
 
-data Cited { mine: Int, occurred: Int, appeal_by: Int }
+data Cited { number: Text, mine: Int, occurred: Int, appeal_by: Int }
 
 type Event =
   | policy(Thresholds)
@@ -40,8 +40,13 @@ type Event =
 
 data Noted { id: Int, day: Int, event: Event }
 
-// `history` has the entries that haven't been withdrawn.
-data Model { companies: List<Int>, mines: List<Int>, today: Int = 1, history: List<Noted> = [] }
+data Model {
+  companies: List<Int>,
+  mines: List<Int>,
+  today: Int = 1,
+  history: List<Noted> = [],  // the records that stand, in order of entry
+  withdrawn: List<Noted> = [],
+}
 
 // What had happened by the end of that day, in the order that it happened.
 fn Model.until(self, day: Int) -> List<Noted> {
@@ -97,10 +102,21 @@ fn Model.is_followed_up_in_order(self, citation: Noted, cited: Cited) -> Bool {
   fixes.size <= 1 and fixes.all(fix => fix.day >= cited.occurred)
 }
 
+fn numbers_in(entries: [Noted]) -> List<Text> {
+  entries.filter_map(noted => if noted.event is :citation(cited) {
+    some(cited.number)
+  } else {
+    none
+  })
+}
+
 fn Model.is_sound(self) -> Bool {
   for day in 1..=last_day {
     if @companies.any(company => @owns(company, company, day)) { return false }
   }
+
+  numbers = numbers_in(@history)
+  if Set.of(numbers).size != numbers.size { return false }
 
   @history.all(noted => match noted.event {
     :visit(mine, _) => @operator(mine, noted.day) is not none
@@ -444,19 +460,25 @@ fn Model.inspect(edit self, staff: Office, edit rng: Rng, mine: Int, day: Int) {
 
   for at in 0..rng.below(3) {
     occurred = max(day - rng.below(2), 1)
-    cited = staff.cite(added(visit), "V{added(visit)}-{at}", march(occurred))
+    var number = "V{added(visit)}-{at}"
+    if rng.below(4) == 0 and rng.choice(numbers_in(@withdrawn)) is some(used) { number = used }
+    cited = staff.cite(added(visit), number, march(occurred))
     (_, policy) = @policy(day) else {
       expect cited.status() == 409
       return
     }
 
-    @note(cited, day, :citation(Cited { mine, occurred, appeal_by: day + policy.appeal_days }))
+    appeal_by = day + policy.appeal_days
+    @note(cited, day, :citation(Cited { number, mine, occurred, appeal_by }))
     if cited.status() == 201 { @follow_up(staff, edit rng, added(cited), day) }
   }
 }
 
 fn Model.withdraw_one(edit self, staff: Office, edit rng: Rng) {
-  noted = copy (rng.choice(@history) else return)
+  @withdraw(staff, copy (rng.choice(@history) else return))
+}
+
+fn Model.withdraw(edit self, staff: Office, noted: Noted) {
   reply = match noted.event {
     :operator(_, _) | :parents(_, _) => withdraw(staff.registrar, noted.id)
     :visit(_, _) | :fix(_) => withdraw(staff.inspector, noted.id)
@@ -468,7 +490,42 @@ fn Model.withdraw_one(edit self, staff: Office, edit rng: Rng) {
     }
   }
 
-  @expect_change(reply, (next, _) => next.history.retain(other => other.id != noted.id))
+  @expect_change(reply, (next, _) => {
+    next.history.retain(other => other.id != noted.id)
+    next.withdrawn.push(noted)
+  })
+}
+
+// Withdraws a citation, after its appeal steps and its fix.
+fn Model.withdraw_citation(edit self, staff: Office, edit rng: Rng) {
+  cited = copy (rng.choice(@history.filter(noted => noted.event is :citation(_))) else return)
+  expect refusal(reinstate(staff.officer, cited.id)) == "409 not_withdrawn"
+  for noted in @history.reversed() {
+    if noted.event is :step(id, _) | :fix(id) and id == cited.id { @withdraw(staff, noted) }
+  }
+
+  @withdraw(staff, cited)
+}
+
+// Tries about half of the withdrawn records. A citation goes back to its place, as if it had never
+// left.
+fn Model.reinstate_some(edit self, staff: Office, edit rng: Rng) {
+  for noted in copy @withdrawn {
+    if rng.below(2) == 0 { continue }
+    reply = reinstate(staff.officer, noted.id)
+    if noted.event is not :citation(_) {
+      expect reply.status() == 404
+      continue
+    }
+
+    @expect_change(reply, (next, _) => {
+      next.withdrawn.retain(other => other.id != noted.id)
+      next.history.push(noted)
+      next.history.sort_by(other => other.id)
+    })
+
+    if reply.status() == 201 { @follow_up(staff, edit rng, noted.id, noted.day) }
+  }
 }
 
 fn Model.step(edit self, staff: Office, edit rng: Rng) {
@@ -486,6 +543,12 @@ fn Model.step(edit self, staff: Office, edit rng: Rng) {
     9 => @set_policy(staff, edit rng, since)
     10..=11 => @come_back(staff, edit rng, day)
     else => @withdraw_one(staff, edit rng)
+  }
+
+  match rng.below(10) {
+    0 => @withdraw_citation(staff, edit rng)
+    1 => @reinstate_some(staff, edit rng)
+    else => {}
   }
 }
 
@@ -592,6 +655,7 @@ test "the server agrees with a plain model, now and as of earlier entries" (seed
     }
 
     for _ in 0..4 { model.withdraw_one(staff, edit rng) }
+    model.reinstate_some(staff, edit rng)
     model.expect_agreement(staff, "", model.today)
 
     for (decision, snapshot) in snapshots {

@@ -419,3 +419,34 @@ test "reinstatements and a new citation race for one number, and only one gets i
     expect staff.get("/mines/{ids.m}/citations").int_at("items.size") == 1
   })
 }
+
+test "a reinstatement and the withdrawal of its operator can't both get in" {
+  with_withdrawn((staff, ids, _) => {
+    _ = added(withdraw(staff.inspector, ids.visit))
+    reinstate_at = each(0, 1)
+    statuses = simulate(only: [], () => tasks.map_index(2, i => if i == reinstate_at {
+      reinstate(staff.officer, ids.citation).status()
+    } else {
+      withdraw(staff.registrar, ids.operator_record).status()
+    }))
+
+    expect statuses.sorted() == [201, 409]
+    expect staff.get("/citations/{ids.citation}").status()
+      == if statuses[reinstate_at] == 201 { 200 } else { 404 }
+  })
+}
+
+test "a reinstatement leaves alone the decisions and releases from while it was withdrawn" {
+  office.with_listing((staff, ids) => {
+    _ = added(staff.order(ids.d))
+    _ = added(withdraw(staff.officer, ids.citation))
+    for company in [ids.a, ids.p] { _ = added(staff.release(ids.d, company)) }
+    decision = added(staff.decide())
+    paths = ["/decisions/{decision}", "/decisions/{decision}/evidence/{ids.a}", "/inspections"]
+    before = paths.map(path => staff.get(path).body)
+
+    _ = added(reinstate(staff.officer, ids.citation))
+    expect staff.get("/repeat-offenders").int_at("companies.size") == 2
+    expect paths.map(path => staff.get(path).body) == before
+  })
+}
