@@ -524,7 +524,12 @@ fn Model.reinstate_some(edit self, staff: Office, edit rng: Rng) {
       next.history.sort_by(other => other.id)
     })
 
-    if reply.status() == 201 { @follow_up(staff, edit rng, noted.id, noted.day) }
+    if reply.status() != 201 { continue }
+    if rng.below(3) == 0 {
+      @withdraw(staff, noted)
+    } else {
+      @follow_up(staff, edit rng, noted.id, noted.day)
+    }
   }
 }
 
