@@ -54,6 +54,15 @@ insert into listing select decision_id, company.id, 10, 0, 0 from unnest(array{D
 update ledger set last_id = (select max(id) from entry);
 """
 
+# Every tenth citation of the year is withdrawn and reinstated twice. Postgres isn't told to analyze these.
+CORRECTIONS = f"""
+insert into entry (id, kind, account_id, recorded_at, recorded_on, reason, withdraws, reinstates)
+  select 11e6 + turn * {VISITS} + id, 'citation', 1, now(), current_date, 'Mistake',
+    case when turn % 2 = 0 then id end, case when turn % 2 = 1 then id end
+  from citation, generate_series(0, 3) turn where id < 6e6 and id % 10 = 2;
+update ledger set last_id = (select max(id) from entry);
+"""
+
 
 def load_records():
     # The role may not turn foreign keys off, so the rows wait in temporary tables for their entries.
@@ -181,6 +190,24 @@ def check_inspections():
     assert places(timed(supervisor, "/inspections?company_id=1"))[0] == (first, 1)
 
 
+def check_reinstatements():
+    officer = hire("appeals_officer")
+    set_policy(hire("supervisor"), "final_day")
+    paths = ["/repeat-offenders", "/companies/40/evidence", "/companies/1/hazards", "/inspections"]
+
+    def replies():
+        return [{**timed(officer, path), "as_of": None} for path in paths]
+
+    before = replies()
+    run_sql(CORRECTIONS)
+    withdrawal = timed(officer, "/entries/5000002/withdrawal", {"reason": "Wrong digit"})["id"]
+    timed(officer, "/citations/5000002/reinstatement", {"reason": "x" * 5_000})
+    assert replies() == before
+
+    top = timed(officer, f"/repeat-offenders?as_of={withdrawal}")["companies"][0]
+    assert top["violations"] == before[0]["companies"][0]["violations"] - 1
+
+
 def with_server(*scenes):
     # Postgres gets the least working memory that it allows. So a statement that's only fast while its
     # rows fit in that fails here, and not after years of records.
@@ -199,4 +226,4 @@ def with_server(*scenes):
 
 
 if __name__ == "__main__":
-    with_server(check, check_inspections)
+    with_server(check, check_inspections, check_reinstatements)
