@@ -178,6 +178,9 @@ data Correction { withdraws: Int? = none, reinstates: Int? = none, reason: Text 
 // The counter's row stays locked until the commit, so changes take turns, what each has checked
 // stays true, and entries are committed in order.
 fn add_entry(edit tx: Tx, caller: Writer, kind: Kind, correction: Correction?) -> Viewpoint {
+  // Every entry is added here, so only an appeals officer brings a citation back.
+  proved require correction?.reinstates is none or caller.role == Int(Role.appeals_officer)
+
   id = row.required(
     tx.execute_one<Int>("update {Counter.rows()} set last_id = last_id + 1 returning last_id")
   )
