@@ -13,7 +13,7 @@ It needs Postgres 14 or later. `stet build` writes tmp/main, and the second line
 
 In production, set `DATABASE_URL` and run the program itself. `TIME_ZONE`, such as `Australia/Perth`, decides which day is today, and is UTC by default. `HOST`, `PORT` and `HOSTS` say where it listens, and which names it answers to.
 
-To upgrade from a release without `count_by`, stop that one first. It would go on counting withdrawn citations, and in the old way, so it won't start on an upgraded database. A release without orders does start, but answers 500 to a read of `/entries` that includes an order or a release, so stop it before those are entered.
+To upgrade from a release without reinstatements, stop that one first. It can't enter any record in an upgraded database, and would leave reinstated citations out, so it won't start on one.
 
 With the same `ADMIN_TOKEN`, this enters a violation on an empty database, sells the mine, and shows that the seller is listed while the buyer has the hazard:
 
@@ -56,6 +56,7 @@ Every request needs a bearer token. A write answers 201 with its entry's `id`, a
 | | `/citations/:id/fix` | `day` |
 | `appeals_officer` | `/citations/:id/appeal` | `action` (`filed`, `upheld` or `cancelled`), `day`, `reason` |
 | | `/entries/:id/withdrawal`, for a mistaken citation | `reason` |
+| | `/citations/:id/reinstatement`, for one that was withdrawn by mistake | `reason` |
 | `supervisor` | `/policies` | `since`, `window_days`, `min_violations`, `min_per_100_hours`, `appeal_days`, and optionally `count_by` |
 | | `/decisions`, which adopts today's list | `reason` |
 | | `/decisions/:id/order` | `hours` (for each mine), `due_by` |
@@ -63,6 +64,8 @@ Every request needs a bearer token. A write answers 201 with its entry's `id`, a
 | The role that made it | `/entries/:id/withdrawal`, for any other mistake | `reason` |
 
 A citation's appeal steps and its fix have to be withdrawn before it can be, or the answer is 409 `citation_in_use`. Its number is then free for a new citation.
+
+A **reinstatement** brings a withdrawn citation back as it was, with the same id, and for every day. Decisions and `as_of` answers from while it was withdrawn stay as they were. It's refused with 409 `not_withdrawn`, `no_operator` or, if a standing citation now has its number, `number_taken`, in that order. Its entry has the `kind` `citation`, and the citation's id in `reinstates`. That entry is `permanent`, so to undo it, withdraw the citation again.
 
 An `admin` adds staff with `POST /accounts` (`name`, `role`), lists them with `GET /accounts`, and hands out or revokes a token with `POST` or `DELETE /accounts/:id/token`. The first admin's only token is `ADMIN_TOKEN`, so to end that one, change the setting and restart.
 
@@ -125,15 +128,16 @@ Proved, of the calculations in src/rules, for whatever records they're given:
 - **Orders.** From its decision's day, an order covers a mine just when a listed company that's not yet released is over it, or is charged with a citation there that had been issued and wasn't fixed before that day. So no sale takes a mine out of an order while such a hazard is unfixed. The companies that are found to have led to a mine by a given day are exactly those.
 - **Inspections.** Given one mine, an order has one inspection of it if it has covered it by `due_by`, and otherwise none. A visit's shares never add up to more than its hours. An inspection's hours are the sum of its shares, and never more than it's due. It's `done` just when it has them all, and otherwise `lapsed`, `overdue` or `open` as above. Which visits serve it, in what order, and on which day it was done are only tested.
 
-It's also proved that the tables of visits and citations are only opened for writing to an inspector, those of control to a registrar, and that of appeals to an appeals officer. Each other table of records needs the role that src/ledger.stet gives it. The ledger only lets an appeals officer withdraw a citation, and any other entry only the role that makes that kind. That the route hands it the right entry is only tested.
+It's also proved that the tables of visits and citations are only opened for writing to an inspector, those of control to a registrar, and that of appeals to an appeals officer. Each other table of records needs the role that src/ledger.stet gives it. The ledger only lets an appeals officer withdraw a citation, and any other entry only the role that makes that kind. That the route hands it the right entry is only tested. It only adds an entry that reinstates a citation for an appeals officer.
 
-The proofs say nothing of a call that panics or never ends, and they stop at the SQL. So these are only tested, by examples and against a plain model, which compares the records in each reply over random histories of sales, policies, appeals, orders, releases and withdrawals:
+The proofs say nothing of a call that panics or never ends, and they stop at the SQL. So these are only tested, by examples and against a plain model, which compares the records in each reply over random histories of sales, policies, appeals, orders, releases, withdrawals and reinstatements:
 - The routes hand those calculations the right records and days, and act on their answers. That includes finding the older citations that are still under appeal or became final in the window, finding a citation's fix, and leaving fixed hazards out of the lists.
 - The list of inspections has each covered mine once for each order, with the right companies, and orders and releases are refused just when they should be.
 - A withdrawal takes effect, unless it would leave a visit or a violation with no operator, a loop of owners, a gap in an appeal, or an appeal step or a fix with no citation.
+- A reinstated citation counts just as if it had never been withdrawn. It's refused if it would have no operator, and no two standing citations come to share a number.
 - `as_of` and a decision's evidence never change, whatever is entered or withdrawn afterward. Some replies are also compared with what earlier releases gave, in src/golden.
 
-Examples alone test the roles for the other kinds of record, signing in, the end of a token, that no two standing citations share a number, most filters and pages, writes that race, lost replies and crashes.
+Examples alone test the roles for the other kinds of record, signing in, the end of a token, most filters and pages, writes that race, lost replies and crashes.
 
 Checked at run time:
 - The database refuses to update or delete a record. It doesn't stop another program from adding a row under an earlier entry's number, which can change a decision's evidence.
@@ -142,11 +146,11 @@ Checked at run time:
 ## Limits
 
 - An admin is trusted with everyone's token, and so could enter records under another person's name. Changes of token aren't in the ledger.
-- Whoever can write directly to the database is trusted too. It has no rules about the rows that are added, and evidence has no digest. It's the service, and not the database, that keeps standing citations' numbers apart.
+- Whoever can write directly to the database is trusted too. It has no rules about the rows that are added, and evidence has no digest. It's the service, and not the database, that keeps standing citations' numbers apart, and refuses to withdraw what's already withdrawn.
 
 ## Size
 
-test/national_scale.py runs the built program on 15,000 mines, with 200,000 visits and as many citations in the window, 40,000 withdrawals, and the least working memory that Postgres allows. The list takes 2 to 3 seconds, and other writes wait that long while a decision is made.
+test/national_scale.py runs the built program on 15,000 mines, with 200,000 visits and as many citations in the window, 40,000 withdrawals, and the least working memory that Postgres allows. The list takes 2 to 3 seconds, and other writes wait that long while a decision is made. Withdrawing and reinstating 20,000 of the citations, twice each, makes no clear difference to that.
 
 Under `final_day`, finding the open appeals takes one pass over the appeal steps in Postgres, and long-settled citations aren't loaded. slow/settled_years.py, which the gate doesn't run, adds 2 million of those with 1.3 million steps. The list then takes about a second longer.
 
