@@ -116,28 +116,33 @@ A visit can serve an inspection if it's after the decision's day, on a day when 
 
 ## What's proved, and what's tested
 
-Proved, of the calculations in src/rules, for whatever records they're given:
-- **Control.** A mine's operator on a day, and a company's parents, come from the latest record to have started by then. The companies over a mine are its operator and every parent above it that day, each once, and no others. A company that would own itself on any day is found, and no other.
+These are proved of the calculations in src/rules, for whatever records they're given. Finding those records in the database is only tested.
+- **Control.** A mine's operator on a day, and a company's parents, come from the latest record to have started by then. The companies *over* a mine are its operator and every parent above it that day, each once. The check for a loop of owners objects just when the company would own itself on some day.
 - **Sales.** A citation is charged to the companies that were over its mine on the day of the violation. No sale that takes effect after that day, of the mine or of a company above it, changes who those are.
 - **Hazards.** An unfixed hazard is held by the companies over its mine on the day that's asked about, so it passes to a buyer. Only a fix leaves it with nobody.
-- **Appeals.** A citation is final just when its last appeal step upheld it, or it has had none and the time to appeal is over. Once it's appealed, only a ruling against the company makes it final. A step is accepted just when filings and rulings still alternate in order of date, and it then decides the citation's status. A final citation's final day is that of its last ruling or, if it has had no appeal, the day after its deadline.
-- **Figures.** A company's violations are exactly the final citations whose day, by `count_by`, is in the window, from mines that it was over when they occurred, each counted once. Its citations under appeal are all those from such mines under `final_day`, and just those that occurred in the window under `violation_day`. Its hours are those of the visits in the window to mines that it was then over.
+- **Appeals.** An unappealed citation is final from the day after its deadline. An appealed one is final just while its last step is a ruling that upheld it, and from that ruling's day. A new step is accepted just when filings and rulings still alternate in order of date, and it then decides the citation's status.
+- **Figures.** A company's violations are exactly the final citations that are charged to it and fall in the window, going by `count_by`. Each counts once. `under_appeal` counts all of its citations that are under appeal or, under `violation_day`, just those that occurred in the window. Its hours are those of the visits in the window to mines that it was then over.
 - **Slow appeals.** Under `final_day`, a citation whose last appeal step upheld it counts from that day for exactly `window_days`, whenever it occurred.
 - **The list.** A company is listed exactly when it has at least `min_violations`, and at least `min_per_100_hours` for every 100 hours. Nothing is rounded. Each is listed once, with the most violations first, and ties go by id.
-- **Evidence.** The visits and citations that are picked for a company's evidence are just those charged to it that are in its figures or happened in the window, and they add up to its figures. The records of control that are picked are just those that say who was over each of those mines on the day.
-- **Orders.** From its decision's day, an order covers a mine just when a listed company that's not yet released is over it, or is charged with a citation there that had been issued and wasn't fixed before that day. So no sale takes a mine out of an order while such a hazard is unfixed. The companies that are found to have led to a mine by a given day are exactly those.
-- **Inspections.** Given one mine, an order has one inspection of it if it has covered it by `due_by`, and otherwise none. A visit's shares never add up to more than its hours. An inspection's hours are the sum of its shares, and never more than it's due. It's `done` just when it has them all, and otherwise `lapsed`, `overdue` or `open` as above. Which visits serve it, in what order, and on which day it was done are only tested.
+- **Evidence.** A company's evidence has exactly the visits and citations that add up to its figures, and its other citations that occurred in the window. Its records of control are exactly those that say who was over the mine for each of them.
+- **Orders.** From its decision's day, an order covers a mine just when a listed company that's not yet released is over the mine, or is charged with a hazard there. A hazard counts from the day that it's cited through the day that it's fixed. So no sale takes a mine out of an order while such a hazard is unfixed.
+- **Inspections.** An order has one inspection of a mine if it has covered the mine by `due_by`, and otherwise none. No visit gives out more hours than it has. An inspection's hours are the sum of what its visits gave, and never more than it's due. It's `done` just when it has them all, and otherwise `lapsed`, `overdue` or `open` as above. It's only tested that an inspection gets the hours that it should, from the right visits, and shows the right `done_on` and `company_ids`.
 
-It's also proved that the tables of visits and citations are only opened for writing to an inspector, those of control to a registrar, and that of appeals to an appeals officer. Each other table of records needs the role that src/ledger.stet gives it. The ledger only lets an appeals officer withdraw a citation, and any other entry only the role that makes that kind. That the route hands it the right entry is only tested. It only adds an entry that reinstates a citation for an appeals officer.
+These are proved of who may write:
+- Only an inspector enters or withdraws a visit, or enters a citation.
+- Only a registrar enters or withdraws a record of control.
+- Only an appeals officer enters or withdraws an appeal step, or withdraws or reinstates a citation.
 
-The proofs say nothing of a call that panics or never ends, and they stop at the SQL. So these are only tested, by examples and against a plain model, which compares the records in each reply over random histories of sales, policies, appeals, orders, releases, withdrawals and reinstatements:
-- The routes hand those calculations the right records and days, and act on their answers. That includes finding the older citations that are still under appeal or became final in the window, finding a citation's fix, and leaving fixed hazards out of the lists.
-- The list of inspections has each covered mine once for each order, with the right companies, and orders and releases are refused just when they should be.
+Those three rely on the service finding the caller's role and the entry that they name, which is only tested. So are the roles for the other records, such as that only a supervisor enters thresholds, decisions, orders and releases.
+
+The proofs say nothing of a call that panics or never ends, or of what the SQL reads and stores. So these are only tested, by examples and by comparing replies with a plain model over random histories:
+- The routes hand the calculations the right records and days, and act on their answers. That includes finding the older citations that are still under appeal or became final in the window, finding a citation's fix, and leaving fixed hazards out of the lists.
+- The list of inspections has each covered mine once for each order, and orders and releases are refused just when they should be.
 - A withdrawal takes effect, unless it would leave a visit or a violation with no operator, a loop of owners, a gap in an appeal, or an appeal step or a fix with no citation.
 - A reinstated citation counts just as if it had never been withdrawn. It's refused if it would have no operator, and no two standing citations come to share a number.
 - `as_of` and a decision's evidence never change, whatever is entered or withdrawn afterward. Some replies are also compared with what earlier releases gave, in src/golden.
 
-Examples alone test the roles for the other kinds of record, signing in, the end of a token, most filters and pages, writes that race, lost replies and crashes.
+Examples alone test the roles that aren't proved, signing in, the end of a token, most filters and pages, writes that race, lost replies and crashes.
 
 Checked at run time:
 - The database refuses to update or delete a record. It doesn't stop another program from adding a row under an earlier entry's number, which can change a decision's evidence.
