@@ -117,3 +117,27 @@ test "a citation that was withdrawn before the upgrade can be reinstated, and it
     expect_old_replies(staff)
   })
 }
+
+// Account 2 entered one visit twice, as 10 and 11, before copies were refused.
+const rows_with_a_doubled_visit: Sql = """
+  insert into account (name, role, token_hash) values ('ivy', 'inspector', sha256('the token that Ivy was given'));
+  insert into entry (id, kind, account_id, recorded_at, recorded_on) values
+    (10, 'visit', 2, now(), '2027-03-01'), (11, 'visit', 2, now(), '2027-03-01');
+  insert into visit values (10, 3, '2026-10-01', 8), (11, 3, '2026-10-01', 8);
+  update ledger set last_id = 11
+  """
+
+test "copies of a visit from before the upgrade count until they're withdrawn, and get no more" {
+  inserts = [rows_before_count_by, rows_with_a_doubled_visit]
+  test_db.run(main.main, Migrations.steps, inserts: inserts, () => {
+    ivy = office.with_token("ivy", "the token that Ivy was given")
+    body = `{"day":"2026-10-01","hours":8}`
+    for (copy_id, hours) in [(11, "16.00"), (10, "8.00")] {
+      expect refusal(ivy.post("/mines/3/visits", body)) == "409 already_entered"
+      expect ivy.get("/companies/2/evidence").json_at("standing.hours") == hours
+      _ = added(withdraw(ivy, copy_id))
+    }
+
+    _ = added(ivy.post("/mines/3/visits", body))
+  })
+}

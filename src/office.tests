@@ -3,7 +3,7 @@
 import json
 import keys { FakeKeys }
 import server/db { Schema }
-import server/scenarios { Reply, TestClient, as_user }
+import server/scenarios { Reply, TestClient, as_user, move_clock }
 import server/test_db
 import ./access { Role }
 import ./database
@@ -64,6 +64,10 @@ pub fn hire_all() -> Office {
 // One account's changes take turns anyway, so a race needs several.
 pub fn Office.with_new_supervisor(self, name: Str) -> Office {
   Office { ..self, supervisor: hire(name, :supervisor) }
+}
+
+pub fn Office.with_new_inspector(self, name: Str) -> Office {
+  Office { ..self, inspector: hire(name, :inspector) }
 }
 
 pub fn with_office(scene: fn(Office)) { with_server(() => scene(hire_all())) }
@@ -196,5 +200,20 @@ pub fn with_listing(scene: fn(Office, Ids)) {
     _ = added(staff.set_parents(a, [p]))
     citation = added(staff.cite(added(staff.visit(m, "2027-01-10")), "9001"))
     scene(staff, Ids { a, p, b, m, n, k, citation, d: added(staff.decide()) })
+  })
+}
+
+// It's 2027-01-08. Company A runs the mine M, and is listed for one citation in an 8-hour visit on
+// 2026-10-01.
+pub data Offender { a: Int, m: Int, visit: Int, citation: Int }
+
+pub fn with_offender(scene: fn(Office, Offender)) {
+  with_office(staff => {
+    move_clock(24h * -52)
+    _ = added(staff.set_policy("2000-01-01", min_violations: 1))
+    a = staff.company("A")
+    m = staff.mine("M", a)
+    visit = added(staff.visit(m, "2026-10-01"))
+    scene(staff, Offender { a, m, visit, citation: added(staff.cite(visit, "9001")) })
   })
 }

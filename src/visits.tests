@@ -1,6 +1,7 @@
 import keys
-import server/scenarios
-import ./office { added, refusal, with_office }
+import tasks
+import server/scenarios { move_clock }
+import ./office { added, refusal, with_offender, with_office, withdraw }
 
 with scenarios, Keys, keys.KeyChecks = office.fake_keys()
 
@@ -26,5 +27,54 @@ test "a retry doesn't count a visit's hours twice, even if a reply is lost" {
     _ = simulate(only: [:lost_reply], () => ida.post("/mines/{mine}/visits", body))
     expect ida.post("/mines/{mine}/visits", body).status() == 201
     expect staff.get("/mines/{mine}/visits").int_at("items.size") == 1
+  })
+}
+
+test "a visit that's sent again is refused, and leaves its company on the list" {
+  with_offender((staff, ids) => {
+    entries = staff.get("/entries").body
+    for body in [`{"day":"2026-10-01","hours":8}`, `{"day":"2026-10-01","hours":8.00}`] {
+      expect refusal(staff.inspector.post("/mines/{ids.m}/visits", body)) == "409 already_entered"
+    }
+
+    expect staff.get("/entries").body == entries
+    expect staff.get("/repeat-offenders").json_at("companies")
+      == `[{"company_id":2,"violations":1,"under_appeal":0,"hours":8.00}]`
+
+    _ = added(staff.visit(ids.m, "2026-10-01", hours: 7.5))
+    _ = added(staff.visit(ids.m, "2026-10-02"))
+    _ = added(staff.visit(staff.mine("N", ids.a), "2026-10-01"))
+    _ = added(staff.with_new_inspector("ivy").visit(ids.m, "2026-10-01"))
+
+    _ = added(withdraw(staff.inspector, ids.visit))
+    _ = added(staff.visit(ids.m, "2026-10-01"))
+  })
+}
+
+test "a copy of a visit is the last thing to be checked" {
+  with_offender((staff, ids) => {
+    _ = added(staff.visit(ids.m, "2027-01-08"))
+    move_clock(24h * -1)
+    expect refusal(staff.visit(ids.m, "2027-01-08")) == "400 future_date"
+  })
+}
+
+test "of 16 copies of a visit that race, just one is entered" {
+  with_offender((staff, ids) => {
+    replies = tasks.map_index(16, _ => staff.visit(ids.m, "2026-11-02"))
+    expect replies.filter(reply => reply.status() != 201).map(reply => refusal(reply))
+      == List.filled(15, Text("409 already_entered"))
+    expect staff.get("/mines/{ids.m}/visits").int_at("items.size") == 2
+  })
+}
+
+test "a retry under a visit's key gets the first reply, and a copy under another key is refused" {
+  with_offender((staff, ids) => {
+    (path, body) = ("/mines/{ids.m}/visits", `{"day":"2026-11-02","hours":8}`)
+    ida = staff.inspector.with_header("idempotency-key", "first")
+    id = added(ida.post(path, body))
+    expect added(ida.post(path, body)) == id
+    expect refusal(staff.inspector.with_header("idempotency-key", "second").post(path, body))
+      == "409 already_entered"
   })
 }
