@@ -119,7 +119,9 @@ fn Model.is_sound(self) -> Bool {
   if Set.of(numbers).size != numbers.size { return false }
 
   @history.all(noted => match noted.event {
+    // One inspector enters all of the model's visits, so no two may be alike.
     :visit(mine, _) => @operator(mine, noted.day) is not none
+      and @history.count(other => other.day == noted.day and other.event == noted.event) == 1
     :citation(cited) =>
       @operator(cited.mine, cited.occurred) is not none and @is_followed_up_in_order(noted, cited)
     :step(citation, _) | :fix(citation) => @history.any(other => other.id == citation)

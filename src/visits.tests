@@ -1,7 +1,10 @@
 import keys
+import random
+import sim
 import tasks
 import server/scenarios { move_clock }
 import ./office { added, refusal, with_offender, with_office, withdraw }
+import ./rules/thresholds { Hours }
 
 with scenarios, Keys, keys.KeyChecks = office.fake_keys()
 
@@ -76,5 +79,50 @@ test "a retry under a visit's key gets the first reply, and a copy under another
     expect added(ida.post(path, body)) == id
     expect refusal(staff.inspector.with_header("idempotency-key", "second").post(path, body))
       == "409 already_entered"
+  })
+}
+
+// Each part has few values, so that many of the stints that are drawn are alike, or nearly so.
+data Stint { inspector: Int, mine_id: Int, day: Text, hours: Hours }
+
+test "a company has each stint's hours once, however it's sent again, raced or withdrawn" (
+  seed: sim.Seed,
+) {
+  set_time_limit(120s)
+  with_office(staff => {
+    _ = added(staff.set_policy())
+    acme = staff.company("ACME")
+    mines = ["M", "N"].map(number => staff.mine(number, acme))
+    offices = [copy staff, staff.with_new_inspector("ivy")]
+
+    var rng = random.new(seed), standing = Map<Stint, Int>()
+    for _ in 0..8 {
+      sent = List.filled_by(5, _ => Stint {
+        inspector: rng.below(2),
+        mine_id: mines[rng.below(2)],
+        day: "2027-02-0{1 + rng.below(2)}",
+        hours: Hours.units(800 + rng.below(2)),
+      })
+
+      replies = tasks.map(sent, stint => {
+        offices[stint.inspector].visit(stint.mine_id, stint.day, stint.hours)
+      })
+
+      for at, reply in replies {
+        if reply.status() == 201 {
+          standing[sent[at]] = added(reply)
+        } else {
+          expect refusal(reply) == "409 already_entered"
+        }
+      }
+
+      expect sent.all(stint => standing.has(stint))
+      expect staff.get("/companies/{acme}/evidence").json_at("standing.hours")
+        == Hours.units(standing.keys().sum(stint => stint.hours.units)).text()
+
+      // Either inspector may have entered it.
+      mistake = standing.swap_remove(sent[0]) else panic("that stint stands")
+      _ = added(withdraw(staff.inspector, mistake))
+    }
   })
 }
