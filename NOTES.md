@@ -19,6 +19,7 @@
 13. Selling a mine doesn't take it out of an order while it has an unfixed hazard that's charged to one of the order's companies.
 14. Orders and releases change no company's figures, no decision and no evidence.
 15. A reinstated citation counts just as it would have if it had never been withdrawn.
+16. An inspector who sends the same visit again never adds its hours twice, even when the requests race.
 
 ## Settled by the owner
 - An upheld citation counts at once, though the ruling can be appealed.

@@ -63,6 +63,8 @@ Every request needs a bearer token. A write answers 201 with its entry's `id`, a
 | | `/decisions/:id/releases` | `company_id`, `reason` |
 | The role that made it | `/entries/:id/withdrawal`, for any other mistake | `reason` |
 
+A visit gets 409 `already_entered` if the same account has a standing visit with the same mine, day and hours. Its other refusals come first, and a retry under its key still gets the first reply. Copies that an earlier release accepted go on counting until they're withdrawn.
+
 A citation's appeal steps and its fix have to be withdrawn before it can be, or the answer is 409 `citation_in_use`. Its number is then free for a new citation.
 
 A **reinstatement** brings a withdrawn citation back as it was, with the same id, and for every day. Decisions and `as_of` answers from while it was withdrawn stay as they were. It's refused with 409 `not_withdrawn`, `no_operator` or, if a standing citation now has its number, `number_taken`, in that order. Its entry has the `kind` `citation`, and the citation's id in `reinstates`. That entry is `permanent`, so to undo it, withdraw the citation again.
@@ -139,6 +141,7 @@ The proofs say nothing of a call that panics or never ends, or of what the SQL r
 - The routes hand the calculations the right records and days, and act on their answers. That includes finding the older citations that are still under appeal or became final in the window, finding a citation's fix, and leaving fixed hazards out of the lists.
 - The list of inspections has each covered mine once for each order, and orders and releases are refused just when they should be.
 - A withdrawal takes effect, unless it would leave a visit or a violation with no operator, a loop of owners, a gap in an appeal, or an appeal step or a fix with no citation.
+- A visit that its inspector sends again adds no hours, even if the copies race.
 - A reinstated citation counts just as if it had never been withdrawn. It's refused if it would have no operator, and no two standing citations come to share a number.
 - `as_of` and a decision's evidence never change, whatever is entered or withdrawn afterward. Some replies are also compared with what earlier releases gave, in src/golden.
 
@@ -150,6 +153,7 @@ Checked at run time:
 
 ## Limits
 
+- A copy of a visit isn't caught if it comes from another account, or has other hours. Two equal stints by one inspector at one mine on one day have to be entered as one visit, with their hours added together.
 - An admin is trusted with everyone's token, and so could enter records under another person's name. Changes of token aren't in the ledger.
 - Whoever can write directly to the database is trusted too. It has no rules about the rows that are added, and evidence has no digest. It's the service, and not the database, that keeps standing citations' numbers apart, and refuses to withdraw what's already withdrawn.
 

@@ -2,6 +2,7 @@ import keys
 import tasks
 import server/scenarios
 import ./office { added, refusal, with_office }
+import ./rules/thresholds
 
 with scenarios, Keys, keys.KeyChecks = office.fake_keys()
 
@@ -52,7 +53,9 @@ test "a buyer that pages through its hazards sees each unfixed one once" {
   with_office(staff => {
     _ = added(staff.set_policy())
     (mine, buyer) = (staff.mine("PIT", staff.company("SELLER")), staff.company("BUYER"))
-    cited = List.filled_by(4, _ => staff.violation(mine, "2026-05-01"))
+    cited = [1, 2, 3, 4].map(
+      hours => staff.violation(mine, "2026-05-01", thresholds.Hours.units(hours * 100))
+    )
     _ = added(staff.fix(cited[1], "2026-05-02"))
     _ = added(staff.sell(mine, buyer, "2026-06-01"))
 

@@ -135,10 +135,10 @@ def check():
     assert timed(inspector, "/repeat-offenders")["companies"][0] == top
 
     # Inspectors go on entering visits while the decision is made.
-    visit = {"day": "2020-01-01", "hours": 1}
+    visits = [{"day": "2020-01-01", "hours": 1 + n} for n in range(300)]
     with ThreadPoolExecutor(32) as pool:
         deciding = pool.submit(timed, supervisor, "/decisions", {"reason": "Yearly review"})
-        ids = list(pool.map(lambda _: call(inspector, "/mines/1000001/visits", visit)["id"], range(300)))
+        ids = list(pool.map(lambda visit: call(inspector, "/mines/1000001/visits", visit)["id"], visits))
     decision = deciding.result()["id"]
     ids = sorted(ids + [decision])
     assert ids == list(range(ids[0], ids[0] + 301))
