@@ -7,6 +7,7 @@ import time
 import urllib.error
 import urllib.request
 from concurrent.futures import ThreadPoolExecutor
+from contextlib import contextmanager
 from datetime import date
 
 COMPANIES, MINES, VISITS = 5_000, 15_000, 200_000
@@ -208,7 +209,8 @@ def check_reinstatements():
     assert top["violations"] == before[0]["companies"][0]["violations"] - 1
 
 
-def with_server(*scenes):
+@contextmanager
+def serving():
     # Postgres gets the least working memory that it allows. So a statement that's only fast while its
     # rows fit in that fails here, and not after years of records.
     url = os.environ["DATABASE_URL"]
@@ -217,12 +219,17 @@ def with_server(*scenes):
                               env={**os.environ, "ADMIN_TOKEN": ADMIN_TOKEN, "DATABASE_URL": url})
     try:
         wait_until_serving()
-        load_records()
-        for scene in scenes:
-            scene()
+        yield
     finally:
         server.terminate()
         server.wait()
+
+
+def with_server(*scenes):
+    with serving():
+        load_records()
+        for scene in scenes:
+            scene()
 
 
 if __name__ == "__main__":
