@@ -165,4 +165,6 @@ Under `final_day`, finding the open appeals takes one pass over the appeal steps
 
 A page of inspections takes 1 to 2 seconds at the size of test/national_scale.py, with four year-old orders that each cover every mine. Each page works out every inspection, so the time grows with the orders, the visits since the earliest of their decisions, and the citations at those mines. With the 2 million older citations it's about 7 seconds, fixed or not. `mine_id` or `company_id` limits the work to those mines. A release adds up one company's figures, and other writes wait for that.
 
+test/many_owners.py tries large histories of owners above one company: 100 parents with 50 records each and with 500, 5,000 companies in eight tiers with ten records each, and 3,000 owners at once. A sale, its withdrawal, the refusal of a loop and each read take under a second. A sale is slowest if the company has ever owned one of its owners, since each day on which any of them changed hands then has to be checked. That takes about half a second for 100 parents with 50 records each, and 6 seconds with 500, and other writes wait for it. A request that needs over 30 seconds still fails.
+
 A company's evidence comes in one reply, and gets a 507 if it needs over 1 GB to build. That takes about 100,000 citations with descriptions of 5,000 characters. With 500 characters, 200,000 fit.

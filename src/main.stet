@@ -30,12 +30,16 @@ fn add_routes(edit router: Router) {
   accounts.add_routes(edit router)
   entries.add_routes(edit router)
   register.add_routes(edit router)
-  ownership.add_routes(edit router)
   policies.add_routes(edit router)
-  visits.add_routes(edit router)
-  citations.add_routes(edit router)
   appeals.add_routes(edit router)
-  withdrawals.add_routes(edit router)
+
+  // These may go through a whole history of owners.
+  router.with(http.Options { cpu: 30s }, group => {
+    ownership.add_routes(edit group)
+    visits.add_routes(edit group)
+    citations.add_routes(edit group)
+    withdrawals.add_routes(edit group)
+  })
 
   // These may go through a whole window's records.
   router.with(http.Options { cpu: 30s, memory: 1 << 30, time_limit: 60s }, group => {

@@ -292,6 +292,11 @@ fn Control.start_days(self) -> List<Date> {
   days.keys()
 }
 
+// Whether any record names the company as a parent.
+fn Control.is_ever_a_parent(self, company_id: Int) -> Bool {
+  @parents.any((_, filed) => filed.any(record => record.parent_ids.has(company_id)))
+}
+
 // A loop can only close on a day when some record starts.
 pub fn Control.ever_owns_itself(self, company_id: Int) -> Bool {
   claim every day: Date {
@@ -301,6 +306,9 @@ pub fn Control.ever_owns_itself(self, company_id: Int) -> Bool {
   claim if result {
     any day: Date { @owns_itself_on(company_id, day) }
   }
+
+  // A company has seldom owned any of its owners, so most sales needn't go through the days.
+  if not @is_ever_a_parent(company_id) { return false }
 
   days = @start_days()
   if days.any(day => @owns_itself_on(company_id, day)) { return true }
