@@ -1,6 +1,6 @@
 import keys
-import server/scenarios { Reply, anonymous }
-import ./office { admin, refusal, with_offender }
+import server/scenarios { Reply, anonymous, fill_in_path, served_routes }
+import ./office { added, admin, refusal, with_offender }
 
 with scenarios, Keys, keys.KeyChecks = office.fake_keys()
 
@@ -64,5 +64,58 @@ test "an empty query or `after`, an escaped name and an `on` that changes nothin
     }
 
     expect admin().call("HEAD", "/companies?limit=1", "").status() == 200
+  })
+}
+
+const names: List<Text> = [
+  "on", "as_of", "after", "limit", "number", "status", "decision_id", "mine_id", "company_id",
+]
+
+// The names that a route should take, going by the owner's words and by what the route replies.
+fn names_for(method: Str, pattern: Str, path: Str) -> List<Text> {
+  if method != "GET" { return [] }
+
+  var taken = List<Text>()
+  if pattern != "/accounts" { taken.extend(["on", "as_of"]) }
+  if admin().get(path).body.starts_with(`{"items":`) { taken.extend(["after", "limit"]) }
+  if pattern is "/companies" | "/mines" { taken.push("number") }
+  if pattern == "/inspections" {
+    taken.extend(["status", "decision_id", "mine_id", "company_id"])
+  }
+
+  taken
+}
+
+// The routes come from the server, so this covers any that's added later.
+test "every route reads each name that it takes, and refuses any other" {
+  set_time_limit(120s)
+  with_offender((staff, ids) => {
+    decision = added(staff.decide())
+    _ = added(staff.order(decision))
+    values = [ids.a, ids.m, ids.citation, decision].map(id => "{id}")
+    routes = served_routes().filter(((_, pattern)) => pattern != "/healthz")
+    expect routes.size >= 40
+
+    for (method, pattern) in routes {
+      path = fill_in_path(pattern, values)
+          .first_where(filled => method != "GET" or admin().get(filled).status() == 200)
+        else panic("one of those ids fits {pattern}")
+      taken = names_for(method, pattern, path)
+
+      for name in names.flat_map(known => [known, known.upper_ascii(), "{known}s"]) {
+        // No name can have the value "?", so a route that reads it has to refuse it.
+        for value in ["?", ""] {
+          reply = admin().call(method, "{path}?{name}={value}", "")
+          if not taken.has(name) {
+            expect refusal_of_name(reply) == "400 unknown_name {name}"
+          } else if name == "after" and value == "" {
+            expect reply.body == admin().get(path).body
+          } else {
+            expect reply.status() == 400 and not reply.contains("unknown_name")
+            if name != "after" { expect reply.text_at("field") == name }
+          }
+        }
+      }
+    }
   })
 }
