@@ -20,6 +20,7 @@
 14. Orders and releases change no company's figures, no decision and no evidence.
 15. A reinstated citation counts just as it would have if it had never been withdrawn.
 16. An inspector who sends the same visit again never adds its hours twice, even when the requests race.
+17. No misspelt query name is silently ignored, on any route of the records or accounts.
 
 ## Settled by the owner
 - An upheld citation counts at once, though the ruling can be appealed.
@@ -61,5 +62,6 @@
 - Releasing a company that isn't registered gets `not_listed`. A release stands if its company is listed again, or the order is withdrawn or replaced.
 - Of two decisions on one day, the one that was entered first gets a visit's hours first. When their orders were entered plays no part, so a late order for an earlier decision can take hours from an inspection that was done.
 - A mine that an order first covers after `due_by` has no inspection, so its visits' hours all go to other orders.
+- `unknown_name` for a query comes after 401, the 403 of an admin's route, and the 404 or 405 of a route that doesn't exist. It comes before any other refusal, even for an empty value that's earlier in the query.
 - An account has one role. An admin's own token can read the records, but can't enter any.
 - A token stops working as soon as it's revoked or replaced, even for a request that's still being sent. A revocation waits for the changes that are already under way with that token.

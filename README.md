@@ -86,7 +86,9 @@ An `admin` adds staff with `POST /accounts` (`name`, `role`), lists them with `G
 | `/policy`, `/policies` | The thresholds in force, and all that have been set |
 | `/entries`, `/entries/:id` | Who entered what, and when |
 
-These take `?on=2026-05-31` for how things stood on an earlier day, and `?as_of=7` to leave out all that was entered after entry 7. So `as_of` with a ruling's id shows what was on record when it was made. NOTES.md names the few that `on` doesn't affect. Lists that have `items` come in pages of up to 100: pass a page's `next` as `?after=`.
+These take `?on=2026-05-31` for how things stood on an earlier day, and `?as_of=7` to leave out all that was entered after entry 7. So `as_of` with a ruling's id shows what was on record when it was made. NOTES.md names the few that `on` doesn't affect. Lists that have `items` come in pages of up to 100: pass a page's `next` as `?after=`, and `?limit=` for fewer.
+
+A query name that its route doesn't take gets 400 `unknown_name`, with the first such name in `field`, and case matters. Only the registers' lists take `number`, and only `/inspections` takes its filters. `GET /accounts` takes just `after` and `limit`, and writes take no names. An empty value gets 400 too, with its name in `field`, except that an empty `after` gives the first page.
 
 ## Which day a violation counts from
 
@@ -144,6 +146,8 @@ The proofs say nothing of a call that panics or never ends, or of what the SQL r
 - A visit that its inspector sends again adds no hours, even if the copies race.
 - A reinstated citation counts just as if it had never been withdrawn. It's refused if it would have no operator, and no two standing citations come to share a number.
 - `as_of` and a decision's evidence never change, whatever is entered or withdrawn afterward. Some replies are also compared with what earlier releases gave, in src/golden.
+
+Every route is tested to refuse the query names that it doesn't take, and to read those that it does.
 
 Examples alone test the roles that aren't proved, signing in, the end of a token, most filters and pages, writes that race, lost replies and crashes.
 

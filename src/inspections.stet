@@ -25,12 +25,14 @@ pub fn add_routes(edit router: Router) { router.query("GET /inspections", list_i
 
 data Item is Json { inspection: Flat<Inspection>, mine: Mine, operator_id: Int }
 
-data Filter is http.Query {
+data Filter {
   status: Status? = none,
   decision_id: Int? = none,
   mine_id: Int? = none,
   company_id: Int? = none,
 }
+
+Filter is http.Query { null_is_none = false }
 
 fn Filter.matches(self, item: Item) -> Bool {
   inspection = item.inspection.value

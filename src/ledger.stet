@@ -58,7 +58,9 @@ pub fn Entry.is_correction(self) -> Bool { @withdraws is not none or @reinstates
 // How things stood on the day `on`, going by the entries up to `as_of`.
 pub check Viewpoint { pub as_of: Int, pub on: Date }
 
-data Asked is http.Query { as_of: Int? = none, on: Day? = none }
+data Asked { as_of: Int? = none, on: Day? = none }
+Asked is http.Query { null_is_none = false }
+
 data Request { asked: Asked }
 
 // Anyone who is signed in may read. By default they see today, and with `as_of` alone they see the

@@ -21,6 +21,7 @@ import ./inspections
 import ./orders
 import ./ownership
 import ./policies
+import ./queries
 import ./register
 import ./standings
 import ./visits
@@ -86,6 +87,7 @@ pub fn main() {
         request => access.sign_in(request, admin_token),
         http.json_errors,
         add_routes,
+        order: queries.KnownNamesOnly {},
       )
     }
   })

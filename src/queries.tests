@@ -40,6 +40,7 @@ test "an empty value is refused" {
       ("/repeat-offenders?on", "on"),
       ("/repeat-offenders?as_of=&as_of=3", "as_of"),
       ("/repeat-offenders?as_of=3&as_of=", "as_of"),
+      ("/companies?limit=&limit=1", "limit"),
       ("/companies?number=", "number"),
       ("/inspections?status=", "status"),
     ] {

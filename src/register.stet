@@ -20,7 +20,9 @@ pub fn add_routes(edit router: Router) {
 }
 
 data NewListing is Json { number: Number, name: Name }
-data Search is http.Query { number: Number? = none }
+
+data Search { number: Number? = none }
+Search is http.Query { null_is_none = false }
 
 // ## Companies
 
