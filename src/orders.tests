@@ -1,7 +1,7 @@
 import keys
 import tasks
-import server/scenarios
-import ./office { added, refusal, with_listing, withdraw }
+import server/scenarios { move_clock }
+import ./office { added, refusal, with_listing, with_offender, withdraw }
 
 with scenarios, Keys, keys.KeyChecks = office.fake_keys()
 
@@ -91,5 +91,77 @@ test "orders and releases change no figures, no decision and no evidence" {
     release = added(staff.release(ids.d, ids.a))
     expect paths.map(path => staff.get(path).body)
       == before.map(body => body.replace("\"as_of\":{last},", "\"as_of\":{release},"))
+  })
+}
+
+test "a release shows that its company is listed again, so that a supervisor can withdraw it" {
+  with_offender((staff, ids) => {
+    move_clock(24h * -3)
+    decision = added(staff.decide())
+    _ = added(staff.order(decision))
+
+    move_clock(24h)
+    _ = added(staff.appeal(ids.citation, :filed, "2027-01-06"))
+    path = "/decisions/{decision}/releases"
+    release = added(staff.supervisor.post(path, `{"company_id":2,"reason":"Appeal pending"}`))
+    at_first = staff.get(path).body
+
+    move_clock(24h * 2)
+    _ = added(staff.appeal(ids.citation, :upheld, "2027-01-08"))
+    expect staff.get(path).body
+      == `{"items":[{"id":10,"company_id":2,"since":"2027-01-06","reason":"Appeal pending","listed":true}]}`
+    expect staff.get("{path}?on=2027-01-07").json_at("items.0.listed") == "false"
+    expect staff.get("{path}?as_of={release}").json_at("items.0.listed") == "false"
+    expect staff.get("{path}?on=2027-01-05").int_at("items.size") == 0
+    expect staff.get("/inspections").text_at("items.0.status") == "lapsed"
+
+    _ = added(withdraw(staff.supervisor, staff.get(path).int_at("items.0.id")))
+    expect staff.get(path).int_at("items.size") == 0
+    expect staff.get("/inspections").text_at("items.0.status") == "open"
+    expect staff.get("{path}?as_of={release}").body == at_first
+  })
+}
+
+test "a decision's releases come in pages, and none is listed while there are no thresholds" {
+  with_listing((staff, ids) => {
+    lenient = added(staff.set_policy(min_violations: 9))
+    releases = [ids.p, ids.a].map(company => added(staff.release(ids.d, company)))
+    _ = added(withdraw(staff.supervisor, lenient))
+
+    path = "/decisions/{ids.d}/releases"
+    first = staff.get("{path}?limit=1")
+    rest = staff.get("{path}?after={first.text_at("next")}")
+    for at, page in [first, rest] {
+      expect page.int_at("items.size") == 1 and page.int_at("items.0.id") == releases[at]
+      expect page.json_at("items.0.listed") == "true"
+    }
+
+    _ = added(withdraw(staff.supervisor, staff.get("/policy").int_at("id")))
+    for at in 0..2 {
+      expect staff.get(path).json_at("items.{at}.listed") == "false"
+    }
+  })
+}
+
+test "a decision shows its standing order, whatever day is asked about" {
+  with_offender((staff, ids) => {
+    decision = added(staff.decide())
+    path = "/decisions/{decision}/order"
+    expect staff.get(path).status() == 404
+    expect staff.get("/decisions/{decision}/releases").body == `{"items":[]}`
+
+    order = added(staff.order(decision))
+    shown = `{"id":8,"hours":10.00,"due_by":"2027-03-31"}`
+    expect staff.get(path).body == shown
+    expect staff.get("{path}?on=2020-01-01").body == shown
+
+    _ = added(withdraw(staff.supervisor, staff.get(path).int_at("id")))
+    expect staff.get(path).status() == 404
+    expect staff.get("{path}?as_of={order}").body == shown
+
+    for part in ["order", "releases"] {
+      expect staff.get("/decisions/{ids.m}/{part}").status() == 404
+      expect staff.get("/decisions/{decision}/{part}?as_of={decision - 1}").status() == 404
+    }
   })
 }
