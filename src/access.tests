@@ -22,6 +22,8 @@ fn valid_requests(staff: Office) -> Requests {
   withdrawn = added(staff.cite(visit, "C3"))
   _ = added(withdraw(staff.officer, withdrawn))
   decision = added(staff.decide())
+  ordered = added(staff.decide())
+  _ = added(staff.order(ordered))
   _ = added(staff.set_policy(min_violations: 9))  // so that the company can be released
   policy = `{"since":"2026-01-01","window_days":9,"min_violations":1,"min_per_100_hours":1,"appeal_days":9}`
 
@@ -61,6 +63,8 @@ fn valid_requests(staff: Office) -> Requests {
       "/citations/{cited}",
       "/companies/{acme}/evidence",
       "/inspections",
+      "/decisions/{ordered}/order",
+      "/decisions/{decision}/releases",
     ],
   }
 }

@@ -400,6 +400,32 @@ fn Model.inspections(self, on: Int) -> List<Inspection> {
   found.sorted_by(item => (item.due_by[..], item.decision_id, item.mine.id))
 }
 
+data Order is Json { id: Int, hours: Hours, due_by: Text }
+data Release is Json { id: Int, company_id: Int, since: Text, listed: Bool }
+data Releases is Json { items: List<Release> }
+
+fn Model.order_of(self, decision: Int) -> Order? {
+  for noted in @history {
+    if noted.event is :order(id, hours, due_by) and id == decision {
+      return Order { id: noted.id, hours: Hours.units(hours * 100), due_by: march(due_by) }
+    }
+  }
+
+  none
+}
+
+fn Model.releases_of(self, decision: Int, on: Int) -> List<Release> {
+  var found = List<Release>()
+  for noted in @history {
+    :release(id, company_id) = noted.event else continue
+    if id != decision or noted.day > on { continue }
+    listed = @evidence(company_id, on)?.is_repeat_offender == true
+    found.push(Release { id: noted.id, company_id, since: march(noted.day), listed })
+  }
+
+  found
+}
+
 // ## Driving the server
 
 fn pick(edit rng: Rng, ids: [Int]) -> Int { ids[rng.below(ids.size)] }
@@ -733,6 +759,28 @@ fn Model.expect_inspections(self, staff: Office, as_of: Int) {
   }
 }
 
+// Every order and release that stands can be found from its decision.
+fn Model.expect_orders_and_releases(self, staff: Office, as_of: Int) {
+  for day in 2..=@today {
+    query = "?as_of={as_of}&on={march(day)}"
+    list = shown<Watchlist>(staff, "/repeat-offenders{query}", unless: "no_policy")
+    listed = (list?.companies else []).map(standing => standing.company_id)
+    for decision in @ids_until(@today, event => event is :decision(_)) {
+      releases =
+        json.decode<Releases>(staff.get("/decisions/{decision}/releases{query}").body).items
+      expect releases == @releases_of(decision, day)
+      expect releases.all(release => release.listed == listed.has(release.company_id))
+
+      reply = staff.get("/decisions/{decision}/order{query}")
+      if @order_of(decision) is some(order) {
+        expect json.decode<Order>(reply.body) == order
+      } else {
+        expect reply.status() == 404
+      }
+    }
+  }
+}
+
 test "closer inspections agree with the model, on each day and as of earlier entries" (
   seed: sim.Seed,
 ) {
@@ -763,6 +811,9 @@ test "closer inspections agree with the model, on each day and as of earlier ent
     }
 
     model.expect_agreement(staff, "", model.today)
-    for (as_of, snapshot) in snapshots { snapshot.expect_inspections(staff, as_of) }
+    for (as_of, snapshot) in snapshots {
+      snapshot.expect_inspections(staff, as_of)
+      snapshot.expect_orders_and_releases(staff, as_of)
+    }
   })
 }
