@@ -21,6 +21,7 @@
 15. A reinstated citation counts just as it would have if it had never been withdrawn.
 16. An inspector who sends the same visit again never adds its hours twice, even when the requests race.
 17. No misspelt query name is silently ignored, on any route of the records or accounts.
+18. A release's `listed` always agrees with `/repeat-offenders` for the same `on` and `as_of`.
 
 ## Settled by the owner
 - An upheld citation counts at once, though the ruling can be appealed.
@@ -56,7 +57,7 @@
 - Withdrawing a visit takes away its hours, but its citations stand. To correct the hours, withdraw the visit and enter it again.
 - A withdrawal is refused if it would leave a visit or a violation with no operator, or close a loop of owners.
 - `as_of` without `on` shows the day on which that entry was made.
-- A decision is always for today. `on` leaves later decisions out of the list of them, but doesn't affect one that's read by its id, or its evidence.
+- A decision is always for today. `on` leaves later decisions out of the list of them, but doesn't affect one that's read by its id, its evidence or its order.
 - `on` doesn't shorten the ledger, the registers, or the histories of control and thresholds, which include records that are still to start. Only `as_of` does.
 - An order's `due_by` may already have passed. `out_of_order` is checked before `already_ordered`.
 - Releasing a company that isn't registered gets `not_listed`. A release stands if its company is listed again, or the order is withdrawn or replaced.

@@ -77,6 +77,7 @@ An `admin` adds staff with `POST /accounts` (`name`, `role`), lists them with `G
 | `/companies/:id/evidence` | A company's figures, with the citations, appeals, visits and records of control behind them |
 | `/decisions`, `/decisions/:id` | The lists that were adopted |
 | `/decisions/:id/evidence/:company_id` | The evidence as it was then, whether or not the company was listed |
+| `/decisions/:id/order`, `/decisions/:id/releases` | A decision's standing order, and its standing releases |
 | `/inspections` | The closer inspections that have been ordered, and how each stands |
 | `/companies/:id/hazards`, `/mines/:id/hazards` | Unfixed hazards |
 | `/citations/:id`, `/mines/:id/citations` | Whose a citation is, its appeal, and who holds its hazard |
@@ -102,6 +103,8 @@ Thresholds from before there was a choice keep `violation_day`, so to change ove
 ## Closer inspections
 
 An **order** applies from its decision's day, whenever it's entered. `due_by` has to be after that day (409 `out_of_order`), and a decision has one standing order at most (`already_ordered`). A **release** takes a company out of one decision from today on. It's refused with 409 `not_listed`, `already_released` or `still_listed`, in that order. Nothing else takes a company out, not even a won appeal.
+
+`GET /decisions/:id/order` has the standing order's `id`, `hours` and `due_by`, or gets 404. `GET /decisions/:id/releases` has the standing releases that had begun by the day that's asked about, by id. Each has `id`, `company_id`, `since`, `reason` and `listed`, which says whether the company is on that day's list, and is false if no thresholds are then in force. A release stands even if its company is listed again, until a supervisor withdraws it by that `id`.
 
 An order covers a mine on a day if one of its companies is over the mine, or is charged with a citation there that had been issued by then and wasn't fixed before that day. It has one inspection for each mine that it covers on any day from the decision's to `due_by`.
 
@@ -142,6 +145,7 @@ Those three rely on the service finding the caller's role and the entry that the
 The proofs say nothing of a call that panics or never ends, or of what the SQL reads and stores. So these are only tested, by examples and by comparing replies with a plain model over random histories:
 - The routes hand the calculations the right records and days, and act on their answers. That includes finding the older citations that are still under appeal or became final in the window, finding a citation's fix, and leaving fixed hazards out of the lists.
 - The list of inspections has each covered mine once for each order, and orders and releases are refused just when they should be.
+- A decision shows its standing order and releases, and a release's `listed` agrees with `/repeat-offenders`.
 - A withdrawal takes effect, unless it would leave a visit or a violation with no operator, a loop of owners, a gap in an appeal, or an appeal step or a fix with no citation.
 - A visit that its inspector sends again adds no hours, even if the copies race.
 - A reinstated citation counts just as if it had never been withdrawn. It's refused if it would have no operator, and no two standing citations come to share a number.
@@ -167,7 +171,7 @@ test/national_scale.py runs the built program on 15,000 mines, with 200,000 visi
 
 Under `final_day`, finding the open appeals takes one pass over the appeal steps in Postgres, and long-settled citations aren't loaded. slow/settled_years.py, which the gate doesn't run, adds 2 million of those with 1.3 million steps. The list then takes about a second longer.
 
-A page of inspections takes 1 to 2 seconds at the size of test/national_scale.py, with four year-old orders that each cover every mine. Each page works out every inspection, so the time grows with the orders, the visits since the earliest of their decisions, and the citations at those mines. With the 2 million older citations it's about 7 seconds, fixed or not. `mine_id` or `company_id` limits the work to those mines. A release adds up one company's figures, and other writes wait for that.
+A page of inspections takes 1 to 2 seconds at the size of test/national_scale.py, with four year-old orders that each cover every mine. Each page works out every inspection, so the time grows with the orders, the visits since the earliest of their decisions, and the citations at those mines. With the 2 million older citations it's about 7 seconds, fixed or not. `mine_id` or `company_id` limits the work to those mines. A release adds up one company's figures, and other writes wait for that. A page of releases adds up its companies' figures together, so at worst it takes about as long as the list.
 
 test/many_owners.py tries large histories of owners above one company: 100 parents with 50 records each and with 500, 5,000 companies in eight tiers with ten records each, and 3,000 owners at once. A sale, its withdrawal, the refusal of a loop and each read take under a second. A sale is slowest if the company has ever owned one of its owners, since each day on which any of them changed hands then has to be checked. That takes about half a second for 100 parents with 50 records each, and 6 seconds with 500, and other writes wait for it. A request that needs over 30 seconds still fails.
 

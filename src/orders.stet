@@ -4,13 +4,14 @@ import error
 import json { Json }
 import sql { Row }
 import time { Date }
-import server/db { Tx }
+import server/db { Page, Tx }
 import server/http { Created }
 import server/verbs { Verbs }
 import ./access { Router, Writer }
 import ./decisions
-import ./fields { Added, Day, Prose }
+import ./fields { Added, Day, Paging, Prose }
 import ./ledger { Viewpoint }
+import ./policies
 import ./records
 import ./rules/coverage { Order }
 import ./rules/thresholds { Hours }
@@ -19,7 +20,9 @@ import ./visits { VisitHours }
 
 pub fn add_routes(edit router: Router) {
   router.change("POST /decisions/:id/order", add_order)
+  router.query("GET /decisions/:id/order", show_order)
   router.change("POST /decisions/:id/releases", add_release)
+  router.query("GET /decisions/:id/releases", list_releases)
 }
 
 // The standing orders whose decisions had been made by the viewpoint's day, earliest decision
@@ -75,6 +78,15 @@ fn add_order(caller: Writer, edit tx: Tx, id: Int, new: NewOrder) -> Created<Add
   Created(Added { id: draft.id })
 }
 
+data ShownOrder is Json, Row { id: Int, hours: Hours, due_by: Date }
+
+fn show_order(view: Viewpoint, edit tx: Tx, id: Int) -> ShownOrder {
+  decision = decisions.find(edit tx, view, id)
+  tx.one<ShownOrder>(
+    "select id, hours, due_by from {records.orders(view)} where decision_id = {decision.id}"
+  ) else fail error.not_found("decision {id} has no order")
+}
+
 // ## Releases
 
 data NewRelease is Json { company_id: Int, reason: Prose }
@@ -98,7 +110,8 @@ fn add_release(caller: Writer, edit tx: Tx, id: Int, new: NewRelease) -> Created
     fail error.conflict("the company has already been released", code: "already_released")
   }
 
-  if standings.is_listed(edit tx, draft.view, company_id) {
+  policy = policies.policy_on(edit tx, draft.view, draft.view.on)
+  if standings.listed_among(edit tx, draft.view, policy, [company_id]).has(company_id) {
     fail error.conflict("the company is on today's list", code: "still_listed")
   }
 
@@ -110,4 +123,30 @@ fn add_release(caller: Writer, edit tx: Tx, id: Int, new: NewRelease) -> Created
   })
 
   Created(Added { id: draft.id })
+}
+
+// `listed` is for the day that's asked about, so it shows a release that has outlasted its reason.
+data ShownRelease is Json { id: Int, company_id: Int, since: Date, reason: Text, listed: Bool }
+
+fn list_releases(view: Viewpoint, edit tx: Tx, id: Int, paging: Paging) -> Page<ShownRelease> {
+  decision = decisions.find(edit tx, view, id)
+  rows = records.releases(view).where("decision_id = {decision.id} and since <= {view.on}")
+  page = tx.page<ReleaseRecord>(rows, "id", paging.page())
+
+  company_ids = page.items.map(record => record.release.company_id)
+  listed: List<Int> = if policies.in_force(edit tx, view, view.on) is some(policy) {
+    standings.listed_among(edit tx, view, policy, company_ids)
+  } else {
+    []
+  }
+
+  items = page.items.map(record => ShownRelease {
+    id: record.id,
+    company_id: record.release.company_id,
+    since: record.release.since,
+    reason: record.reason,
+    listed: listed.has(record.release.company_id),
+  })
+
+  Page { items, next: page.next }
 }

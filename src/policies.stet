@@ -50,6 +50,10 @@ fn list_policies(view: Viewpoint, edit tx: Tx, paging: Paging) -> Page<Policy> {
 fn show_policy(view: Viewpoint, edit tx: Tx) -> Policy { policy_on(edit tx, view, view.on) }
 
 pub fn policy_on(edit tx: Tx, view: Viewpoint, day: Date) -> Policy {
-  dated.in_force(tx.all<Policy>("select * from {records.policies(view)}"), day)
+  in_force(edit tx, view, day)
     else fail error.conflict("no thresholds are in force on that day", code: "no_policy")
+}
+
+pub fn in_force(edit tx: Tx, view: Viewpoint, day: Date) -> Policy? {
+  dated.in_force(tx.all<Policy>("select * from {records.policies(view)}"), day)
 }

@@ -13,9 +13,9 @@ fn names_taken(pattern: Str) -> List<Str> {
     "/inspections" => [
       "on", "as_of", "after", "limit", "status", "decision_id", "mine_id", "company_id",
     ]
-    "/companies/:id/hazards" | "/companies/:id/parents" | "/decisions" | "/entries"
-      | "/mines/:id/citations" | "/mines/:id/hazards" | "/mines/:id/operators" | "/mines/:id/visits"
-      | "/policies" => ["on", "as_of", "after", "limit"]
+    "/companies/:id/hazards" | "/companies/:id/parents" | "/decisions" | "/decisions/:id/releases"
+      | "/entries" | "/mines/:id/citations" | "/mines/:id/hazards" | "/mines/:id/operators"
+      | "/mines/:id/visits" | "/policies" => ["on", "as_of", "after", "limit"]
     else => ["on", "as_of"]
   }
 }

@@ -81,11 +81,11 @@ fn watchlist(view: Viewpoint, edit tx: Tx) -> Watchlist {
   }
 }
 
-// Whether the company is on the list.
-pub fn is_listed(edit tx: Tx, view: Viewpoint, company_id: Int) -> Bool {
-  policy = policies.policy_on(edit tx, view, view.on)
-  mine_ids = ownership.mines_ever_under(edit tx, view, [company_id])
-  facts_at(edit tx, view, policy, mine_ids).tally().standing(company_id).meets(policy)
+// Those of these companies that are on the list.
+pub fn listed_among(edit tx: Tx, view: Viewpoint, policy: Policy, company_ids: [Int]) -> List<Int> {
+  mine_ids = ownership.mines_ever_under(edit tx, view, company_ids)
+  tally = facts_at(edit tx, view, policy, mine_ids).tally()
+  company_ids.filter(company_id => tally.standing(company_id).meets(policy))
 }
 
 // One company's standing, with every record that it rests on.

@@ -189,6 +189,16 @@ def check_inspections():
     set_policy(supervisor, "final_day", min_violations=2 * VISITS)
     timed(supervisor, f"/decisions/{first}/releases", {"company_id": 1, "reason": "Off the list"})
     assert places(timed(supervisor, "/inspections?company_id=1"))[0] == (first, 1)
+    assert timed(supervisor, f"/decisions/{first}/order")["hours"] == 30
+
+    # A full page of releases has the company at the top, so it takes every mine's figures too.
+    for company in range(4001, 4100):
+        call(supervisor, f"/decisions/{first}/releases", {"company_id": company, "reason": "x" * 5_000})
+    set_policy(supervisor, "final_day", min_violations=35)
+    listed = {standing["company_id"] for standing in call(supervisor, "/repeat-offenders")["companies"]}
+    releases = timed(supervisor, f"/decisions/{first}/releases")["items"]
+    assert len(releases) == 100 and {release["listed"] for release in releases} == {True, False}
+    assert all(release["listed"] == (release["company_id"] in listed) for release in releases)
 
 
 def check_reinstatements():
