@@ -1,7 +1,7 @@
 # Notes
 
 ## Open questions
-- What should reinstating a citation do when another standing citation has taken its number, as when an inspector has already typed it in again? The ticket lists no such refusal, but bringing it back would break rule 9, and could count one violation twice. So for now that gets 409 `number_taken`, after the check for `no_operator`. The officer can withdraw the other citation, and then reinstate this one.
+None.
 
 ## Rules that must always hold
 1. A violation belongs to whoever ran the mine on the day that it occurred, and to that company's parents on that day. Selling the mine or the company never moves it to the buyer.
@@ -33,6 +33,8 @@
 - Whoever can write directly to the database is trusted too, so it has no insert rules, and evidence has no digest.
 - A release while no thresholds are in force gets 409 `no_policy`, after the checks for `not_listed` and `already_released`.
 - An inspection's `operator_id` is beside `mine`, and not inside it.
+- Reinstating a citation whose number another standing citation has taken gets 409 `number_taken`, after the check for `no_operator`. The officer can withdraw the other citation, and then reinstate this one.
+- Of the points in REVIEWS.md from 2027-01-08, a doubled visit and an ignored query are refused, and releases and orders can be read. The behavior in the others stays as it is.
 
 ## Other rules
 - Control changes at the start of its day, so a violation on the day of a sale is the buyer's.
