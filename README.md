@@ -2,7 +2,7 @@
 
 An HTTP service for a mines inspectorate. It charges each violation to whoever controlled the mine that day, lists the companies that meet the inspectorate's thresholds for closer inspection, follows those inspections through, and rebuilds the evidence for any earlier decision.
 
-Every record is a numbered entry in a ledger in Postgres, and is never changed. Repeat status and closer inspections are worked out from the entries each time that they're asked for. NOTES.md has the rules, and the questions that the owner has settled.
+Every record is a numbered entry in a ledger in Postgres, and is never changed. Repeat status and closer inspections are worked out from the entries each time that they're asked for. NOTES.md has the rules.
 
 ## Running it
 
@@ -161,6 +161,12 @@ Checked at run time:
 
 ## Limits
 
+- Withdrawing mistaken thresholds or a misdated visit leaves its citations' deadlines and days. Each citation has to be withdrawn and entered again.
+- A company or a mine can't be renamed, or merged with a second registration.
+- Under `final_day`, hours leave the window before their violations do, so a company can be listed with no hours.
+- A fix may be dated before its visit.
+- A citation that was typed in again under another number counts as well as the reinstated one.
+- With 156 orders that each cover 15,000 mines, an unfiltered `/inspections` gets 507.
 - A copy of a visit isn't caught if it comes from another account, or has other hours. Two equal stints by one inspector at one mine on one day have to be entered as one visit, with their hours added together.
 - An admin is trusted with everyone's token, and so could enter records under another person's name. Changes of token aren't in the ledger.
 - Whoever can write directly to the database is trusted too. It has no rules about the rows that are added, and evidence has no digest. It's the service, and not the database, that keeps standing citations' numbers apart, and refuses to withdraw what's already withdrawn.
