@@ -1,19 +1,14 @@
 import keys
 import tasks
 import server/scenarios
-import ./office { Office, added, refusal, with_office }
+import ./office { added, refusal }
+import ./scenes { with_cited_mine }
 
 with scenarios, Keys, keys.KeyChecks = office.fake_keys()
 
-fn with_citation(scene: fn(Office, Int)) {
-  with_office(staff => {
-    _ = added(staff.set_policy())
-    scene(staff, staff.violation(staff.mine("PIT", staff.company("ACME")), "2026-06-01"))
-  })
-}
-
 test "a citation's status follows its appeals" {
-  with_citation((staff, id) => {
+  with_cited_mine(visited_on: "2026-06-01", (staff, ids) => {
+    id = ids.citation
     expect staff.get("/citations/{id}?on=2026-07-01").text_at("status") == "open_to_appeal"
     expect staff.get("/citations/{id}?on=2026-07-02").text_at("status") == "final"
 
@@ -33,10 +28,11 @@ test "a citation's status follows its appeals" {
 }
 
 test "filings and rulings alternate, in order of date" {
-  with_citation((staff, id) => {
+  with_cited_mine(visited_on: "2026-06-01", (staff, ids) => {
+    id = ids.citation
     expect refusal(staff.appeal(id, :cancelled, "2026-06-20")) == "409 not_under_appeal"
     expect refusal(staff.appeal(id, :filed, "2026-05-31")) == "409 out_of_order"
-    expect refusal(staff.appeal(id, :filed, "2027-03-02")) == "400 future_date"
+    expect refusal(staff.appeal(id, :filed, "2027-01-09")) == "400 future_date"
     _ = added(staff.appeal(id, :filed, "2026-06-20"))
     expect refusal(staff.appeal(id, :filed, "2026-06-21")) == "409 already_under_appeal"
     expect refusal(staff.appeal(id, :upheld, "2026-06-19")) == "409 out_of_order"
@@ -44,7 +40,8 @@ test "filings and rulings alternate, in order of date" {
 }
 
 test "when two officers rule at once, only one ruling stands" {
-  with_citation((staff, id) => {
+  with_cited_mine(visited_on: "2026-06-01", (staff, ids) => {
+    id = ids.citation
     _ = added(staff.appeal(id, :filed, "2026-06-20"))
     rulings = [Action.upheld, :cancelled]
     statuses = tasks.map_index(2, i => staff.appeal(id, rulings[i], "2026-07-01").status())

@@ -9,41 +9,31 @@ import ./main
 import ./office { Office, added, admin, with_office, withdraw }
 import ./rules/finality { Action }
 import ./rules/thresholds { CountBy }
+import ./scenes { with_cited_mine }
 
 with scenarios, Keys, keys.KeyChecks = office.fake_keys()
 
-// Returns the ids of a company, its mine and the first of its two final violations.
-fn offender(staff: Office) -> (Int, Int, Int) {
-  _ = added(staff.set_policy())
-  acme = staff.company("ACME")
-  mine = staff.mine("PIT", acme)
-  (first, _) = (staff.violation(mine, "2026-05-01"), staff.violation(mine, "2026-06-01"))
-  (acme, mine, first)
-}
-
 test "a decision and its evidence read the same after backdated changes, a restart and a year" {
-  with_office(staff => {
-    (acme, mine, cited) = offender(staff)
-    _ = added(staff.set_policy(count_by: each(CountBy.all)))
-    clean = staff.company("CLEAN")
+  with_cited_mine(visited_on: "2026-05-01", count_by: each(CountBy.all), (staff, ids) => {
+    _ = staff.violation(ids.m, "2026-06-01")
     id = added(staff.decide())
     paths = [
       "/decisions/{id}",
-      "/decisions/{id}/evidence/{acme}",
-      "/decisions/{id}/evidence/{clean}",
+      "/decisions/{id}/evidence/{ids.a}",
+      "/decisions/{id}/evidence/{ids.b}",
     ]
     before = paths.map(path => staff.get(path).body)
-    expect staff.get(paths[0]).int_at("companies.0.company_id") == acme
+    expect staff.get(paths[0]).int_at("companies.0.company_id") == ids.a
     expect staff.get(paths[1]).int_at("citations.size") == 2
     expect staff.get(paths[2]).json_at("is_repeat_offender") == "false"
 
-    _ = added(staff.appeal(cited, :filed, "2026-05-02"))
-    _ = added(staff.appeal(cited, :cancelled, "2026-05-03"))
-    _ = added(staff.fix(cited, "2026-05-03"))
-    _ = added(staff.sell(mine, clean, "2026-05-15"))
-    _ = added(staff.set_parents(acme, [clean]))
+    _ = added(staff.appeal(ids.citation, :filed, "2026-05-02"))
+    _ = added(staff.appeal(ids.citation, :cancelled, "2026-05-03"))
+    _ = added(staff.fix(ids.citation, "2026-05-03"))
+    _ = added(staff.sell(ids.m, ids.b, "2026-05-15"))
+    _ = added(staff.set_parents(ids.a, [ids.b]))
     _ = added(staff.set_policy(min_violations: 9, window_days: 30))
-    _ = staff.violation(mine, "2026-04-01")
+    _ = staff.violation(ids.m, "2026-04-01")
     kill()
     wait(day * 365)
     start([])
@@ -144,34 +134,32 @@ fn behind_the_server(statement: sql.Statement) {
 type Drift = hours | violations | under_appeal | verdict
 
 test "evidence that no longer matches its decision is refused, for a company on or off the list" {
-  with_office(staff => {
-    (acme, mine, _) = offender(staff)
+  with_cited_mine((staff, ids) => {
     is_listed = each(true, false)
     _ = added(staff.set_policy(min_violations: if is_listed { 1 } else { 9 }))
-    cancelled = staff.violation(mine, "2026-07-01", hours: 1)
+    cancelled = staff.violation(ids.m, "2026-07-01", hours: 1)
     _ = added(staff.appeal(cancelled, :filed, "2026-07-02"))
     _ = added(staff.appeal(cancelled, :cancelled, "2026-07-03"))
-    clean = staff.company("CLEAN")
     id = added(staff.decide())
-    expect staff.get("/decisions/{id}/evidence/{acme}").json_at("is_repeat_offender")
+    expect staff.get("/decisions/{id}/evidence/{ids.a}").json_at("is_repeat_offender")
       == "{is_listed}"
 
     // A row under an earlier entry's number stands in for a later build that counts differently.
     behind_the_server(match each(Drift.all) {
-      :hours => db.unchecked("insert into visit values ({clean}, {mine}, '2026-08-01', 0.01)")
+      :hours => db.unchecked("insert into visit values ({ids.b}, {ids.m}, '2026-08-01', 0.01)")
       :violations => db.unchecked(
-        "insert into appeal_step values ({clean}, {cancelled}, 'upheld', '2026-08-01', '')"
+        "insert into appeal_step values ({ids.b}, {cancelled}, 'upheld', '2026-08-01', '')"
       )
       :under_appeal => db.unchecked(
-        "insert into appeal_step values ({clean}, {cancelled}, 'filed', '2026-08-01', '')"
+        "insert into appeal_step values ({ids.b}, {cancelled}, 'filed', '2026-08-01', '')"
       )
       :verdict => db.unchecked(
-        "insert into policy values ({clean}, '2026-08-01', 365, {if is_listed { 9 } else { 1 }}, 10, 30)"
+        "insert into policy values ({ids.b}, '2026-08-01', 365, {if is_listed { 9 } else { 1 }}, 10, 30)"
       )
     })
 
-    expect staff.get("/decisions/{id}/evidence/{acme}").status() == 500
-    expect staff.get("/decisions/{id}/evidence/{clean}").status() == 200
+    expect staff.get("/decisions/{id}/evidence/{ids.a}").status() == 500
+    expect staff.get("/decisions/{id}/evidence/{ids.b}").status() == 200
     expect staff.get("/decisions/{id}").int_at("companies.size") == if is_listed { 1 } else { 0 }
   })
 }
@@ -196,28 +184,29 @@ test "a decision from before every company's figures were stored still has its e
 }
 
 test "a decision that races an appeal goes by exactly the entries before it" {
-  with_office(staff => {
-    (acme, _, cited) = offender(staff)
+  with_cited_mine(visited_on: "2026-05-01", (staff, ids) => {
     appeal_at = each(0, 1)
-    ids = tasks.map_index(
+    entries = tasks.map_index(
       2,
       i => added(
-        if i == appeal_at { staff.appeal(cited, :filed, "2026-05-02") } else { staff.decide() }
+        if i == appeal_at {
+          staff.appeal(ids.citation, :filed, "2026-05-02")
+        } else {
+          staff.decide()
+        }
       ),
     )
-    (appeal, decision) = (ids[appeal_at], ids[1 - appeal_at])
+    (appeal, decision) = (entries[appeal_at], entries[1 - appeal_at])
     expect staff.get("/decisions/{decision}").int_at("companies.size")
       == if appeal < decision { 0 } else { 1 }
-    expect staff.get("/decisions/{decision}/evidence/{acme}").int_at("standing.under_appeal")
+    expect staff.get("/decisions/{decision}/evidence/{ids.a}").int_at("standing.under_appeal")
       == if appeal < decision { 1 } else { 0 }
   })
 }
 
 test "a decision is saved whole or not at all, whatever fails" {
   set_time_limit(120s)
-  with_office(staff => {
-    _ = offender(staff)
-    _ = staff.company("CLEAN")
+  with_cited_mine((staff, _) => {
     _ = simulate(() => staff.decide())
     expect test_db.rows("select count(*) from decision")
       == test_db.rows("select count(*) from listing")

@@ -1,13 +1,14 @@
 // Most of these are the cases in the owner's request for closer inspections. Days are in 2027.
 import keys
 import server/scenarios { day, move_clock }
-import ./office { Ids, Office, added, refusal, with_listing, withdraw }
+import ./office { Office, added, refusal, withdraw }
+import ./scenes { Decided, with_decision }
 
 with scenarios, Keys, keys.KeyChecks = office.fake_keys()
 
 // Decision D gets an order for 10 hours by 03-31, whose id the scene is given.
-fn with_order(scene: fn(Office, Ids, Int)) {
-  with_listing((staff, ids) => scene(staff, ids, added(staff.order(ids.d))))
+fn with_order(scene: fn(Office, Decided, Int)) {
+  with_decision((staff, ids) => scene(staff, ids, added(staff.order(ids.d))))
 }
 
 fn page_of(staff: Office, query: Str) -> Page<Item> {
@@ -58,9 +59,9 @@ test "visits after the decision's day serve an inspection, even late, until it h
     expect summary(staff, "on=2027-04-04") == "M overdue 6, N overdue 0"
     expect staff.get("/inspections").json_at("items.0")
       == `{"decision_id":14,"due_by":"2027-03-31","hours_due":10.00,"hours_done":10.00,`
-        + `"company_ids":[2,3],"visits":[{"visit_id":17,"hours":6.00},{"visit_id":18,"hours":4.00}],`
+        + `"company_ids":[2,8],"visits":[{"visit_id":17,"hours":6.00},{"visit_id":18,"hours":4.00}],`
         + `"status":"done","done_on":"2027-04-05",`
-        + `"mine":{"id":5,"number":"M","name":"Name of M"},"operator_id":2}`
+        + `"mine":{"id":4,"number":"M","name":"Name of M"},"operator_id":2}`
     expect staff.get("/companies/{ids.a}/evidence").json_at("standing.hours") == "26.50"
 
     _ = added(withdraw(staff.inspector, mistake))
@@ -69,7 +70,7 @@ test "visits after the decision's day serve an inspection, even late, until it h
 }
 
 // On 03-15 decision E, whose id this returns, gets an order for 8 hours by 03-25. It's then 03-26.
-fn add_second_order(staff: Office, ids: Ids) -> Int {
+fn add_second_order(staff: Office, ids: Decided) -> Int {
   move_clock(day * 14)
   e = added(staff.decide())
   _ = added(staff.order(e, hours: 8, due_by: "2027-03-25"))
@@ -161,7 +162,7 @@ test "a mine that a listed company buys has an inspection only if that's by the 
 }
 
 test "a sale that's reported late leaves only the mine with the seller's hazard" {
-  with_listing((staff, ids) => {
+  with_decision((staff, ids) => {
     paths = ["/decisions/{ids.d}", "/decisions/{ids.d}/evidence/{ids.a}"]
     before = paths.map(path => staff.get(path).body)
     order = added(staff.order(ids.d))

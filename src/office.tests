@@ -3,7 +3,7 @@
 import json
 import keys { FakeKeys }
 import server/db { Schema }
-import server/scenarios { Reply, TestClient, as_user, move_clock }
+import server/scenarios { Reply, TestClient, as_user }
 import server/test_db
 import ./access { Role }
 import ./database
@@ -86,6 +86,12 @@ pub fn listing(number: Str) -> Text {
 }
 
 pub fn Office.get(self, path: Str) -> Reply { @inspector.get(path) }
+
+// The ids of the companies on the list, in its order.
+pub fn Office.listed(self, query: Str = "") -> List<Int> {
+  list = @get("/repeat-offenders{query}")
+  List.filled_by(list.int_at("companies.size"), at => list.int_at("companies.{at}.company_id"))
+}
 
 pub fn Office.company(self, number: Str) -> Int {
   added(@registrar.post("/companies", listing(number)))
@@ -186,34 +192,4 @@ pub fn withdraw(client: TestClient, entry_id: Int) -> Reply {
 
 pub fn reinstate(client: TestClient, citation_id: Int) -> Reply {
   client.post("/citations/{citation_id}/reinstatement", `{"reason":"Wrong digit"}`)
-}
-
-// Company A runs the mines M and N, its parent is P, and B runs K. M has an unfixed citation from
-// 2027-01-10, for which decision D lists A and P on 2027-03-01.
-pub data Ids { a: Int, p: Int, b: Int, m: Int, n: Int, k: Int, citation: Int, d: Int }
-
-pub fn with_listing(scene: fn(Office, Ids)) {
-  with_office(staff => {
-    _ = added(staff.set_policy(min_violations: 1, min_per_100_hours: 0))
-    (a, p, b) = (staff.company("A"), staff.company("P"), staff.company("B"))
-    (m, n, k) = (staff.mine("M", a), staff.mine("N", a), staff.mine("K", b))
-    _ = added(staff.set_parents(a, [p]))
-    citation = added(staff.cite(added(staff.visit(m, "2027-01-10")), "9001"))
-    scene(staff, Ids { a, p, b, m, n, k, citation, d: added(staff.decide()) })
-  })
-}
-
-// It's 2027-01-08. Company A runs the mine M, and is listed for one citation in an 8-hour visit on
-// 2026-10-01.
-pub data Offender { a: Int, m: Int, visit: Int, citation: Int }
-
-pub fn with_offender(scene: fn(Office, Offender)) {
-  with_office(staff => {
-    move_clock(24h * -52)
-    _ = added(staff.set_policy("2000-01-01", min_violations: 1))
-    a = staff.company("A")
-    m = staff.mine("M", a)
-    visit = added(staff.visit(m, "2026-10-01"))
-    scene(staff, Offender { a, m, visit, citation: added(staff.cite(visit, "9001")) })
-  })
 }

@@ -1,12 +1,13 @@
 import keys
 import tasks
 import server/scenarios { move_clock }
-import ./office { added, refusal, with_listing, with_offender, withdraw }
+import ./office { added, refusal, withdraw }
+import ./scenes { with_cited_mine, with_decision }
 
 with scenarios, Keys, keys.KeyChecks = office.fake_keys()
 
 test "a decision has one order at a time, which is due after the decision's day" {
-  with_listing((staff, ids) => {
+  with_decision((staff, ids) => {
     first = added(staff.order(ids.d))
     expect staff.get("/entries/{first}").text_at("kind") == "order"
     expect refusal(staff.order(ids.d)) == "409 already_ordered"
@@ -22,7 +23,7 @@ test "a decision has one order at a time, which is due after the decision's day"
 }
 
 test "of several supervisors' orders that race, just one stands" {
-  with_listing((staff, ids) => {
+  with_decision((staff, ids) => {
     offices = ["sam", "sid", "sol"].map(name => staff.with_new_supervisor(name))
     replies = simulate(only: [], () => tasks.map_index(3, i => offices[i].order(ids.d)))
     expect replies.filter(reply => reply.status() != 201).map(reply => refusal(reply))
@@ -31,7 +32,7 @@ test "of several supervisors' orders that race, just one stands" {
 }
 
 test "a company is released once from each decision that listed it, if it's now off the list" {
-  with_listing((staff, ids) => {
+  with_decision((staff, ids) => {
     other_decision = added(staff.decide())
     expect refusal(staff.release(ids.d, ids.a)) == "409 still_listed"
     expect refusal(staff.release(ids.d, ids.p)) == "409 still_listed"
@@ -57,7 +58,7 @@ test "a company is released once from each decision that listed it, if it's now 
 }
 
 test "no company is released while there are no thresholds to clear it" {
-  with_listing((staff, ids) => {
+  with_decision((staff, ids) => {
     _ = added(withdraw(staff.supervisor, staff.get("/policy").int_at("id")))
     expect refusal(staff.release(ids.d, ids.a)) == "409 no_policy"
     expect refusal(staff.release(ids.d, ids.b)) == "409 not_listed"
@@ -65,7 +66,7 @@ test "no company is released while there are no thresholds to clear it" {
 }
 
 test "of several supervisors' releases that race, just one stands" {
-  with_listing((staff, ids) => {
+  with_decision((staff, ids) => {
     _ = added(staff.appeal(ids.citation, :filed, "2027-03-01"))
     offices = ["sam", "sid", "sol"].map(name => staff.with_new_supervisor(name))
     replies = simulate(only: [], () => tasks.map_index(3, i => offices[i].release(ids.d, ids.a)))
@@ -75,7 +76,7 @@ test "of several supervisors' releases that race, just one stands" {
 }
 
 test "orders and releases change no figures, no decision and no evidence" {
-  with_listing((staff, ids) => {
+  with_decision((staff, ids) => {
     _ = added(staff.appeal(ids.citation, :filed, "2027-03-01"))
     last = staff.violation(ids.k, "2027-01-10")
     paths: List<Text> = [
@@ -95,8 +96,7 @@ test "orders and releases change no figures, no decision and no evidence" {
 }
 
 test "a release shows that its company is listed again, so that a supervisor can withdraw it" {
-  with_offender((staff, ids) => {
-    move_clock(24h * -3)
+  with_cited_mine(today: "2027-01-05", (staff, ids) => {
     decision = added(staff.decide())
     _ = added(staff.order(decision))
 
@@ -109,7 +109,7 @@ test "a release shows that its company is listed again, so that a supervisor can
     move_clock(24h * 2)
     _ = added(staff.appeal(ids.citation, :upheld, "2027-01-08"))
     expect staff.get(path).body
-      == `{"items":[{"id":10,"company_id":2,"since":"2027-01-06","reason":"Appeal pending","listed":true}]}`
+      == `{"items":[{"id":11,"company_id":2,"since":"2027-01-06","reason":"Appeal pending","listed":true}]}`
     expect staff.get("{path}?on=2027-01-07").json_at("items.0.listed") == "false"
     expect staff.get("{path}?as_of={release}").json_at("items.0.listed") == "false"
     expect staff.get("{path}?on=2027-01-05").int_at("items.size") == 0
@@ -123,7 +123,7 @@ test "a release shows that its company is listed again, so that a supervisor can
 }
 
 test "a decision's releases come in pages, and none is listed while there are no thresholds" {
-  with_listing((staff, ids) => {
+  with_decision((staff, ids) => {
     lenient = added(staff.set_policy(min_violations: 9))
     releases = [ids.p, ids.a].map(company => added(staff.release(ids.d, company)))
     _ = added(withdraw(staff.supervisor, lenient))
@@ -144,14 +144,14 @@ test "a decision's releases come in pages, and none is listed while there are no
 }
 
 test "a decision shows its standing order, whatever day is asked about" {
-  with_offender((staff, ids) => {
+  with_cited_mine((staff, ids) => {
     decision = added(staff.decide())
     path = "/decisions/{decision}/order"
     expect staff.get(path).status() == 404
     expect staff.get("/decisions/{decision}/releases").body == `{"items":[]}`
 
     order = added(staff.order(decision))
-    shown = `{"id":8,"hours":10.00,"due_by":"2027-03-31"}`
+    shown = `{"id":9,"hours":10.00,"due_by":"2027-03-31"}`
     expect staff.get(path).body == shown
     expect staff.get("{path}?on=2020-01-01").body == shown
 

@@ -1,6 +1,7 @@
 import keys
 import server/scenarios { Reply, anonymous, fill_in_path, served_routes }
-import ./office { added, admin, refusal, with_offender }
+import ./office { added, admin, refusal }
+import ./scenes { with_cited_mine }
 
 with scenarios, Keys, keys.KeyChecks = office.fake_keys()
 
@@ -8,7 +9,7 @@ with scenarios, Keys, keys.KeyChecks = office.fake_keys()
 fn refusal_of_name(reply: Reply) -> Text { "{refusal(reply)} {reply.text_at("field")}" }
 
 test "a name that its route doesn't take is refused, once the caller is known" {
-  with_offender((staff, _) => {
+  with_cited_mine((staff, _) => {
     for (path, name) in [
       ("/repeat-offenders?asof=3", "asof"),
       ("/repeat-offenders?as_of=3&ON=2020-01-01", "ON"),
@@ -34,7 +35,7 @@ test "a name that its route doesn't take is refused, once the caller is known" {
 }
 
 test "an empty value is refused" {
-  with_offender((staff, _) => {
+  with_cited_mine((staff, _) => {
     for (path, name) in [
       ("/repeat-offenders?as_of=", "as_of"),
       ("/repeat-offenders?on", "on"),
@@ -52,8 +53,7 @@ test "an empty value is refused" {
 }
 
 test "an empty query or `after`, an escaped name and an `on` that changes nothing are allowed" {
-  with_offender((staff, _) => {
-    _ = staff.company("B")
+  with_cited_mine((staff, _) => {
     for (path, plain) in [
       ("/companies?", "/companies"),
       ("/companies?after=&limit=1", "/companies?limit=1"),
@@ -90,7 +90,7 @@ fn names_for(method: Str, pattern: Str, path: Str) -> List<Text> {
 // The routes come from the server, so this covers any that's added later.
 test "every route reads each name that it takes, and refuses any other" {
   set_time_limit(120s)
-  with_offender((staff, ids) => {
+  with_cited_mine((staff, ids) => {
     decision = added(staff.decide())
     _ = added(staff.order(decision))
     values = [ids.a, ids.m, ids.citation, decision].map(id => "{id}")

@@ -3,13 +3,9 @@ import server/scenarios
 import ./office { Office, added, refusal, with_office, withdraw }
 import ./rules/finality { Action }
 import ./rules/thresholds { CountBy }
+import ./scenes { with_cited_mine }
 
 with scenarios, Keys, keys.KeyChecks = office.fake_keys()
-
-fn listed(staff: Office, query: Str = "") -> List<Int> {
-  json.decode<Watchlist>(staff.get("/repeat-offenders{query}").body).companies
-    .map(standing => standing.company_id)
-}
 
 test "repeat status follows appeals, hours and the rolling window" {
   with_office(staff => {
@@ -19,20 +15,20 @@ test "repeat status follows appeals, hours and the rolling window" {
     mine = staff.mine("PIT", acme)
     (first, _) = (staff.violation(mine, "2026-02-01"), staff.violation(mine, "2026-06-01"))
 
-    expect listed(staff, "?on=2026-07-01") == []  // The second can still be appealed.
-    expect listed(staff, "?on=2026-07-02") == [acme]
-    expect listed(staff, "?on=2027-01-31") == [acme]
-    expect listed(staff, "?on=2027-02-01") == []  // The first has left the window.
+    expect staff.listed("?on=2026-07-01") == []  // The second can still be appealed.
+    expect staff.listed("?on=2026-07-02") == [acme]
+    expect staff.listed("?on=2027-01-31") == [acme]
+    expect staff.listed("?on=2027-02-01") == []  // The first has left the window.
 
     _ = added(staff.appeal(first, :filed, "2026-02-10"))
-    expect listed(staff, "?on=2026-08-01") == []
+    expect staff.listed("?on=2026-08-01") == []
     _ = added(staff.appeal(first, :upheld, "2026-08-01"))
-    expect listed(staff, "?on=2026-08-01") == [acme]
+    expect staff.listed("?on=2026-08-01") == [acme]
 
     _ = added(staff.visit(mine, "2026-07-01", hours: 4))
-    expect listed(staff, "?on=2026-08-01") == [acme]  // Two in 20 hours is just enough.
+    expect staff.listed("?on=2026-08-01") == [acme]  // Two in 20 hours is just enough.
     _ = added(staff.visit(mine, "2026-07-01", hours: 0.01))
-    expect listed(staff, "?on=2026-08-01") == []
+    expect staff.listed("?on=2026-08-01") == []
   })
 }
 
@@ -49,7 +45,7 @@ test "passing a mine between subsidiaries doesn't hide the parent's record, or d
     _ = added(staff.sell(mine, first, "2026-06-01"))
     _ = added(staff.sell(mine, staff.company("STRANGER"), "2026-08-01"))
     _ = staff.violation(mine, "2026-08-01")
-    expect listed(staff) == [first, parent]
+    expect staff.listed() == [first, parent]
 
     found = json.decode<Evidence>(staff.get("/companies/{parent}/evidence").body)
     expect found.is_repeat_offender
@@ -64,21 +60,11 @@ test "passing a mine between subsidiaries doesn't hide the parent's record, or d
 }
 
 // ## Counting by the final day
+// A citation from 2023-01-10 can be appealed until 2023-02-09.
 
-// The company has run the mine since 2020. Its one citation is from an 8-hour visit on 2023-01-10,
-// and can be appealed until 2023-02-09.
-data Cited { company: Int, mine: Int, citation: Int }
-
-fn cite_once(staff: Office, count_by: CountBy? = none) -> Cited {
-  _ = added(staff.set_policy(min_violations: 1, min_per_100_hours: 0, count_by: count_by))
-  company = staff.company("A")
-  mine = staff.mine("M", company)
-  Cited { company, mine, citation: staff.violation(mine, "2023-01-10") }
-}
-
-fn lose_slow_appeal(staff: Office, cited: Cited) {
-  _ = added(staff.appeal(cited.citation, :filed, "2023-01-20"))
-  _ = added(staff.appeal(cited.citation, :upheld, "2024-03-01"))
+fn lose_slow_appeal(staff: Office, citation: Int) {
+  _ = added(staff.appeal(citation, :filed, "2023-01-20"))
+  _ = added(staff.appeal(citation, :upheld, "2024-03-01"))
 }
 
 fn evidence_on(staff: Office, company: Int, day: Str) -> Evidence {
@@ -92,37 +78,33 @@ fn figures(staff: Office, company: Int, day: Str) -> (Int, Int) {
 }
 
 test "an unappealed citation counts for one window from the day after its deadline" {
-  with_office(staff => {
-    company = cite_once(staff).company
-    expect figures(staff, company, "2023-02-09") == (0, 0)
-    expect figures(staff, company, "2023-02-10") == (1, 0)
+  with_cited_mine(visited_on: "2023-01-10", (staff, ids) => {
+    expect figures(staff, ids.a, "2023-02-09") == (0, 0)
+    expect figures(staff, ids.a, "2023-02-10") == (1, 0)
 
-    expect listed(staff, "?on=2024-02-09") == [company]
-    last = evidence_on(staff, company, "2024-02-09")
-    expect last.standing
-      == Standing { company_id: company, violations: 1, under_appeal: 0, hours: 0 }
+    expect staff.listed("?on=2024-02-09") == [ids.a]
+    last = evidence_on(staff, ids.a, "2024-02-09")
+    expect last.standing == Standing { company_id: ids.a, violations: 1, under_appeal: 0, hours: 0 }
     expect last.citations.size == 1 and last.visits.is_empty()
 
-    expect figures(staff, company, "2024-02-10") == (0, 0)
-    expect evidence_on(staff, company, "2024-02-10").citations.is_empty()
+    expect figures(staff, ids.a, "2024-02-10") == (0, 0)
+    expect evidence_on(staff, ids.a, "2024-02-10").citations.is_empty()
   })
 }
 
 test "a day is counted in the way of the thresholds that are in force on it" {
-  with_office(staff => {
-    company = cite_once(staff, :violation_day).company
+  with_cited_mine(visited_on: "2023-01-10", count_by: :violation_day, (staff, ids) => {
     _ = added(staff.set_policy(since: "2024-01-11"))
-    expect figures(staff, company, "2024-01-09") == (1, 0)
-    expect figures(staff, company, "2024-01-10") == (0, 0)
-    expect figures(staff, company, "2024-01-11") == (1, 0)
+    expect figures(staff, ids.a, "2024-01-09") == (1, 0)
+    expect figures(staff, ids.a, "2024-01-10") == (0, 0)
+    expect figures(staff, ids.a, "2024-01-11") == (1, 0)
   })
 }
 
 test "a slow appeal counts for one window from its ruling, and escapes only by the violation's day" {
-  with_office(staff => {
-    count_by = each(CountBy.all)
-    cited = cite_once(staff, count_by)
-    lose_slow_appeal(staff, cited)
+  count_by = each(CountBy.all)
+  with_cited_mine(visited_on: "2023-01-10", count_by: count_by, (staff, ids) => {
+    lose_slow_appeal(staff, ids.citation)
 
     for (day, by_final_day) in [
       ("2024-02-29", (0, 1)),
@@ -131,23 +113,22 @@ test "a slow appeal counts for one window from its ruling, and escapes only by t
       ("2025-03-01", (0, 0)),
     ] {
       expected = if count_by == :final_day { by_final_day } else { (0, 0) }
-      expect figures(staff, cited.company, day) == expected
-      expect evidence_on(staff, cited.company, day).citations.size == expected.0 + expected.1
+      expect figures(staff, ids.a, day) == expected
+      expect evidence_on(staff, ids.a, day).citations.size == expected.0 + expected.1
     }
   })
 }
 
 test "a violation stays with those who were over the mine, though it's sold during the appeal" {
-  with_office(staff => {
-    cited = cite_once(staff)
-    lose_slow_appeal(staff, cited)
-    (parent, next_parent, buyer) = (staff.company("P"), staff.company("Q"), staff.company("B"))
-    owned = added(staff.set_parents(cited.company, [parent]))
-    _ = added(staff.set_parents(cited.company, [next_parent], "2023-06-01"))
-    _ = added(staff.sell(cited.mine, buyer, "2023-09-01"))
+  with_cited_mine(visited_on: "2023-01-10", (staff, ids) => {
+    lose_slow_appeal(staff, ids.citation)
+    (parent, next_parent) = (staff.company("P"), staff.company("Q"))
+    owned = added(staff.set_parents(ids.a, [parent]))
+    _ = added(staff.set_parents(ids.a, [next_parent], "2023-06-01"))
+    _ = added(staff.sell(ids.m, ids.b, "2023-09-01"))
 
     expect json.decode<Watchlist>(staff.get("/repeat-offenders?on=2024-03-01").body).companies
-      == [cited.company, parent].map(company_id => Standing {
+      == [ids.a, parent].map(company_id => Standing {
         company_id,
         violations: 1,
         under_appeal: 0,
@@ -155,21 +136,20 @@ test "a violation stays with those who were over the mine, though it's sold duri
       })
 
     found = evidence_on(staff, parent, "2024-03-01")
-    expect found.operator_records.map(record => record.operator_id) == [cited.company]
+    expect found.operator_records.map(record => record.operator_id) == [ids.a]
     expect found.parent_records.map(record => record.id) == [owned]
-    expect figures(staff, buyer, "2024-03-01") == (0, 0)
-    expect staff.get("/companies/{buyer}/hazards?on=2024-03-01").int_at("items.0.id")
-      == cited.citation
+    expect figures(staff, ids.b, "2024-03-01") == (0, 0)
+    expect staff.get("/companies/{ids.b}/hazards?on=2024-03-01").int_at("items.0.id")
+      == ids.citation
   })
 }
 
 test "a ruling that's appealed stops counting, and a second that upholds it starts a new window" {
-  with_office(staff => {
-    cited = cite_once(staff)
-    lose_slow_appeal(staff, cited)
+  with_cited_mine(visited_on: "2023-01-10", (staff, ids) => {
+    lose_slow_appeal(staff, ids.citation)
     ruling = each(Action.upheld, :cancelled)
-    _ = added(staff.appeal(cited.citation, :filed, "2024-04-01"))
-    _ = added(staff.appeal(cited.citation, ruling, "2025-06-01"))
+    _ = added(staff.appeal(ids.citation, :filed, "2024-04-01"))
+    _ = added(staff.appeal(ids.citation, ruling, "2025-06-01"))
 
     after_ruling = (if ruling == :upheld { 1 } else { 0 }, 0)
     for (day, expected) in [
@@ -180,19 +160,18 @@ test "a ruling that's appealed stops counting, and a second that upholds it star
       ("2026-05-31", after_ruling),
       ("2026-06-01", (0, 0)),
     ] {
-      expect figures(staff, cited.company, day) == expected
+      expect figures(staff, ids.a, day) == expected
     }
   })
 }
 
 test "withdrawing a ruling from long ago leaves its citation under appeal" {
-  with_office(staff => {
-    cited = cite_once(staff)
-    _ = added(staff.appeal(cited.citation, :filed, "2023-01-20"))
-    ruling = added(staff.appeal(cited.citation, :upheld, "2023-03-01"))
-    expect figures(staff, cited.company, "2027-03-01") == (0, 0)
+  with_cited_mine(visited_on: "2023-01-10", (staff, ids) => {
+    _ = added(staff.appeal(ids.citation, :filed, "2023-01-20"))
+    ruling = added(staff.appeal(ids.citation, :upheld, "2023-03-01"))
+    expect figures(staff, ids.a, "2027-01-08") == (0, 0)
     _ = added(withdraw(staff.officer, ruling))
-    expect figures(staff, cited.company, "2027-03-01") == (0, 1)
+    expect figures(staff, ids.a, "2027-01-08") == (0, 1)
   })
 }
 

@@ -3,8 +3,9 @@ import random
 import sim
 import tasks
 import server/scenarios { move_clock }
-import ./office { added, refusal, with_offender, with_office, withdraw }
+import ./office { added, refusal, with_office, withdraw }
 import ./rules/thresholds { Hours }
+import ./scenes { with_cited_mine }
 
 with scenarios, Keys, keys.KeyChecks = office.fake_keys()
 
@@ -34,7 +35,7 @@ test "a retry doesn't count a visit's hours twice, even if a reply is lost" {
 }
 
 test "a visit that's sent again is refused, and leaves its company on the list" {
-  with_offender((staff, ids) => {
+  with_cited_mine((staff, ids) => {
     entries = staff.get("/entries").body
     for body in [`{"day":"2026-10-01","hours":8}`, `{"day":"2026-10-01","hours":8.00}`] {
       expect refusal(staff.inspector.post("/mines/{ids.m}/visits", body)) == "409 already_entered"
@@ -55,7 +56,7 @@ test "a visit that's sent again is refused, and leaves its company on the list" 
 }
 
 test "a copy of a visit is the last thing to be checked" {
-  with_offender((staff, ids) => {
+  with_cited_mine((staff, ids) => {
     _ = added(staff.visit(ids.m, "2027-01-08"))
     move_clock(24h * -1)
     expect refusal(staff.visit(ids.m, "2027-01-08")) == "400 future_date"
@@ -63,7 +64,7 @@ test "a copy of a visit is the last thing to be checked" {
 }
 
 test "of 16 copies of a visit that race, just one is entered" {
-  with_offender((staff, ids) => {
+  with_cited_mine((staff, ids) => {
     replies = tasks.map_index(16, _ => staff.visit(ids.m, "2026-11-02"))
     expect replies.filter(reply => reply.status() != 201).map(reply => refusal(reply))
       == List.filled(15, Text("409 already_entered"))
@@ -72,7 +73,7 @@ test "of 16 copies of a visit that race, just one is entered" {
 }
 
 test "a retry under a visit's key gets the first reply, and a copy under another key is refused" {
-  with_offender((staff, ids) => {
+  with_cited_mine((staff, ids) => {
     (path, body) = ("/mines/{ids.m}/visits", `{"day":"2026-11-02","hours":8}`)
     ida = staff.inspector.with_header("idempotency-key", "first")
     id = added(ida.post(path, body))

@@ -3,6 +3,7 @@ import tasks
 import server/scenarios { day, move_clock }
 import ./access { Role }
 import ./office { Office, added, refusal, reinstate, with_office, withdraw }
+import ./scenes { CitedMine, with_cited_mine, with_decision }
 
 with scenarios, Keys, keys.KeyChecks = office.fake_keys()
 
@@ -218,30 +219,13 @@ test "several people withdraw one record at once, and only one gets in" {
 // ## Reinstatements
 // Most of these are the cases in the owner's request. Days are in 2027.
 
-// Company A has run mine M since 2020, and B runs nothing. M's visit on 01-10 has citation 9001.
-data Cited { a: Int, b: Int, m: Int, operator_record: Int, visit: Int, citation: Int }
-
-fn enter_citation(staff: Office) -> Cited {
-  _ = added(staff.set_policy(min_violations: 1, min_per_100_hours: 0))
-  (a, b) = (staff.company("A"), staff.company("B"))
-  m = staff.mine("M", a)
-  operator_record = staff.get("/mines/{m}/operators").int_at("items.0.id")
-  visit = added(staff.visit(m, "2027-01-10"))
-  Cited { a, b, m, operator_record, visit, citation: added(staff.cite(visit, "9001")) }
-}
-
 // The citation was withdrawn on 03-01, by the entry whose id the scene is given. It's now 03-05.
-fn with_withdrawn(scene: fn(Office, Cited, Int)) {
-  with_office(staff => {
-    ids = enter_citation(staff)
+fn with_withdrawn(scene: fn(Office, CitedMine, Int)) {
+  with_cited_mine(visited_on: "2027-01-10", today: "2027-03-01", (staff, ids) => {
     withdrawal = added(withdraw(staff.officer, ids.citation))
     move_clock(day * 4)
     scene(staff, ids, withdrawal)
   })
-}
-
-fn listed(staff: Office, query: Str = "") -> Text {
-  staff.get("/repeat-offenders?{query}").json_at("companies")
 }
 
 fn violations(staff: Office, company_id: Int, query: Str = "") -> Int {
@@ -249,18 +233,17 @@ fn violations(staff: Office, company_id: Int, query: Str = "") -> Int {
 }
 
 test "a reinstated citation is back as it was, for every day" {
-  with_office(staff => {
-    ids = enter_citation(staff)
+  with_cited_mine(visited_on: "2027-01-10", today: "2027-03-01", (staff, ids) => {
     path = "/citations/{ids.citation}"
     before = staff.get(path).body
     _ = added(withdraw(staff.officer, ids.citation))
     move_clock(day * 4)
-    expect listed(staff) == "[]" and staff.get(path).status() == 404
+    expect staff.listed() == [] and staff.get(path).status() == 404
 
     id = added(reinstate(staff.officer, ids.citation))
     expect staff.get(path).body == before
-    for query in ["", "on=2027-03-03"] {
-      expect listed(staff, query)
+    for query in ["", "?on=2027-03-03"] {
+      expect staff.get("/repeat-offenders{query}").json_at("companies")
         == `[{"company_id":2,"violations":1,"under_appeal":0,"hours":8.00}]`
     }
 
@@ -331,9 +314,7 @@ test "a reinstated citation is appealed and fixed like any other" {
 }
 
 test "a reinstated citation brings a mine that was sold back under its order" {
-  with_office(staff => {
-    move_clock(day * -9)
-    ids = enter_citation(staff)
+  with_cited_mine(visited_on: "2027-01-10", today: "2027-02-20", (staff, ids) => {
     decision = added(staff.decide())
     expect staff.get("/decisions/{decision}").text_at("day") == "2027-02-20"
     _ = added(staff.order(decision))
@@ -357,7 +338,8 @@ test "a citation is reinstated without its visit" {
   with_withdrawn((staff, ids, _) => {
     _ = added(withdraw(staff.inspector, ids.visit))
     _ = added(reinstate(staff.officer, ids.citation))
-    expect listed(staff) == `[{"company_id":2,"violations":1,"under_appeal":0,"hours":0.00}]`
+    expect staff.get("/repeat-offenders").json_at("companies")
+      == `[{"company_id":2,"violations":1,"under_appeal":0,"hours":0.00}]`
     expect refusal(withdraw(staff.registrar, ids.operator_record)) == "409 no_operator"
   })
 }
@@ -437,7 +419,7 @@ test "a reinstatement and the withdrawal of its operator can't both get in" {
 }
 
 test "a reinstatement leaves alone the decisions and releases from while it was withdrawn" {
-  office.with_listing((staff, ids) => {
+  with_decision((staff, ids) => {
     _ = added(staff.order(ids.d))
     _ = added(withdraw(staff.officer, ids.citation))
     for company in [ids.a, ids.p] { _ = added(staff.release(ids.d, company)) }
