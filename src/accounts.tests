@@ -1,11 +1,8 @@
 import keys
 import tasks
-import server/db { Schema }
 import server/scenarios { anonymous, wait }
-import server/test_db
 import ./access { Role }
 import ./database
-import ./main
 import ./office { admin, hire, refusal, with_server, with_token }
 
 with scenarios, Keys, keys.KeyChecks = office.fake_keys()
@@ -62,7 +59,7 @@ const stored_tokens: Sql = """
   """
 
 test "a token that the first release stored for the first admin ends, and no other does" {
-  test_db.run(main.main, database.Migrations.steps[..38], inserts: [stored_tokens], () => {
+  database.upgraded_from(:first, [stored_tokens], () => {
     expect with_token("admin", "a second token for the first admin").get("/entries").status() == 401
     expect with_token("ann", "the token that Ann was given").get("/entries").status() == 200
     expect admin().get("/entries").status() == 200

@@ -7,6 +7,19 @@ import ./office { Office, added, refusal, reinstate, withdraw }
 
 with scenarios, Keys, keys.KeyChecks = office.fake_keys()
 
+// How many of the migrations each of these releases had run, and the name of the next.
+pub table OldRelease    | migrations: Int {
+  first                 | 38  // create_unlisted
+  before_count_by       | 42  // index_citation_by_number
+  before_orders         | 46  // create_order_record
+  before_reinstatements | 52  // index_entry_by_withdraws
+}
+
+// Starts today's server on a database that the release left with these rows.
+pub fn upgraded_from(release: OldRelease, rows: [Sql], scene: fn()) {
+  test_db.run(main.main, Migrations.steps[..release.migrations], inserts: rows, scene)
+}
+
 // Company 2 lost a four-year appeal ten days ago, and decision 9 then listed nobody.
 const rows_before_count_by: Sql = """
   insert into entry (id, kind, account_id, recorded_at, recorded_on)
@@ -31,9 +44,7 @@ const rows_before_count_by: Sql = """
 const replies_before_count_by: Str = embed "golden/before_count_by.txt"
 
 fn after_upgrade(scene: fn(Office)) {
-  test_db.run(main.main, Migrations.steps[..42], inserts: [rows_before_count_by], () => {
-    scene(office.hire_all())
-  })
+  upgraded_from(:before_count_by, [rows_before_count_by], () => scene(office.hire_all()))
 }
 
 fn expect_old_replies(staff: Office) {
@@ -75,8 +86,7 @@ const rows_before_orders: Sql = """
   """
 
 test "a decision from before the upgrade can have an order and a release" {
-  inserts = [rows_before_count_by, rows_before_orders]
-  test_db.run(main.main, Migrations.steps[..46], inserts: inserts, () => {
+  upgraded_from(:before_orders, [rows_before_count_by, rows_before_orders], () => {
     staff = office.hire_all()
     for decision_id in [9, 11] { _ = added(staff.order(decision_id)) }
     expect staff.get("/inspections").int_at("items.size") == 1
@@ -100,8 +110,7 @@ const rows_before_reinstatements: Sql = """
   """
 
 test "a citation that was withdrawn before the upgrade can be reinstated, and its appeal can't" {
-  inserts = [rows_before_count_by, rows_before_reinstatements]
-  test_db.run(main.main, Migrations.steps[..52], inserts: inserts, () => {
+  upgraded_from(:before_reinstatements, [rows_before_count_by, rows_before_reinstatements], () => {
     staff = office.hire_all()
     expect refusal(withdraw(staff.officer, 6)) == "409 already_withdrawn"
     _ = added(reinstate(staff.officer, 6))

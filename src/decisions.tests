@@ -5,7 +5,6 @@ import server/db
 import server/scenarios { TestClient, day, kill, move_clock, start, wait }
 import server/test_db
 import ./database
-import ./main
 import ./office { Office, added, admin, with_office, withdraw }
 import ./rules/finality { Action }
 import ./rules/thresholds { CountBy }
@@ -177,8 +176,7 @@ const first_release_rows: Sql = """
   """
 
 test "a decision from before every company's figures were stored still has its evidence" {
-  first_release_steps = database.Migrations.steps[..38]
-  test_db.run(main.main, first_release_steps, inserts: [first_release_rows], () => {
+  database.upgraded_from(:first, [first_release_rows], () => {
     expect admin().get("/decisions/3/evidence/2").json_at("is_repeat_offender") == "false"
   })
 }

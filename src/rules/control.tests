@@ -1,4 +1,4 @@
-fn june(day: Int) -> Date { Date.of(2026, 6, day) else panic("June has that day") }
+import ./calendar { june }
 
 fn runs(id: Int, operator_id: Int, since: Int) -> OperatorRecord {
   OperatorRecord { id, mine_id: 1, operator_id, since: june(since) }

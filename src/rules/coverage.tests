@@ -1,6 +1,5 @@
+import ./calendar { june }
 import ./control { OperatorRecord, ParentRecord }
-
-fn june(day: Int) -> Date { Date.of(2026, 6, day) else panic("June has that day") }
 
 // Company 10 runs mine 1 from the 2nd, and sells it to 20 on the 15th. 30 is 20's parent, and is
 // itself under 40 from the 20th to the 24th.

@@ -1,4 +1,4 @@
-fn june(day: Int) -> Date { Date.of(2026, 6, day) else panic("June has that day") }
+import ./calendar { june }
 
 fn steps_of(history: [(Action, Int)]) -> List<AppealStep> {
   List.filled_by(history.size, id => {

@@ -1,6 +1,5 @@
+import ./calendar { june }
 import ./thresholds { Window }
-
-fn june(day: Int) -> Date { Date.of(2026, 6, day) else panic("June has that day") }
 
 // Its decision is known by its day, and listed company 10.
 fn order(decided: Int, due: Int, hours: Hours) -> Order {

@@ -1,6 +1,5 @@
+import ./calendar { june }
 import ./control { OperatorRecord, ParentRecord }
-
-fn june(day: Int) -> Date { Date.of(2026, 6, day) else panic("June has that day") }
 
 // Company 10 is a joint venture of 20 and 30, which both belong to 40. On the 15th it sells its
 // mine to 20. The window is the 5th to the 25th.
