@@ -39,6 +39,18 @@ test "filings and rulings alternate, in order of date" {
   })
 }
 
+test "an appeal's refusals come in order" {
+  with_cited_mine((staff, ids) => {
+    _ = added(staff.fix(ids.citation, "2026-10-05"))
+    expect refusal(staff.appeal(ids.citation, :upheld, "2026-09-30")) == "409 not_under_appeal"
+
+    _ = added(staff.appeal(ids.citation, :filed, "2026-10-05"))
+    expect staff.appeal(ids.visit, :filed, "2099-01-01").status() == 404
+    expect refusal(staff.appeal(ids.citation, :filed, "2099-01-01")) == "400 future_date"
+    expect refusal(staff.appeal(ids.citation, :filed, "2026-10-04")) == "409 already_under_appeal"
+  })
+}
+
 test "when two officers rule at once, only one ruling stands" {
   with_cited_mine(visited_on: "2026-06-01", (staff, ids) => {
     id = ids.citation

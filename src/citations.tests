@@ -3,6 +3,7 @@ import tasks
 import server/scenarios
 import ./office { added, refusal, with_office, withdraw }
 import ./rules/control { Controllers }
+import ./scenes { with_cited_mine }
 
 with scenarios, Keys, keys.KeyChecks = office.fake_keys()
 
@@ -57,6 +58,31 @@ test "a citation is entered once, and keeps the deadline that it was issued with
     expect refusal(staff.cite(visit, "C2", occurred_on: "2026-06-02")) == "409 out_of_order"
     expect refusal(staff.cite(visit, "C2", occurred_on: "2019-12-31")) == "409 no_operator"
     expect staff.cite(cited, "C2").status() == 404
+  })
+}
+
+test "a citation's refusals come in order" {
+  with_cited_mine((staff, ids) => {
+    _ = added(withdraw(staff.supervisor, staff.get("/policy").int_at("id")))
+    expect refusal(staff.cite(ids.visit, "9001", occurred_on: "2026-10-02")) == "409 out_of_order"
+    expect refusal(staff.cite(ids.visit, "9001", occurred_on: "2019-12-31")) == "409 no_operator"
+    expect refusal(staff.cite(ids.visit, "9001")) == "409 no_policy"
+
+    _ = added(staff.set_policy("2000-01-01", min_violations: 1))
+    expect refusal(staff.cite(ids.visit, "9001")) == "409 number_taken"
+  })
+}
+
+test "a deadline outlasts its thresholds" {
+  with_cited_mine((staff, ids) => {
+    mistake = added(staff.set_policy("2026-01-01", min_violations: 1, appeal_days: 3000))
+    id = added(staff.cite(ids.visit, "9002"))
+    _ = added(withdraw(staff.supervisor, mistake))
+
+    cited = staff.get("/citations/{id}")
+    expect cited.text_at("appeal_by") == "2034-12-18"
+    expect cited.text_at("status") == "open_to_appeal"
+    expect staff.get("/companies/{ids.a}/evidence").int_at("standing.violations") == 1
   })
 }
 

@@ -3,6 +3,7 @@ import tasks
 import server/scenarios
 import ./office { added, refusal, with_office }
 import ./rules/thresholds
+import ./scenes { with_cited_mine }
 
 with scenarios, Keys, keys.KeyChecks = office.fake_keys()
 
@@ -46,6 +47,16 @@ test "only a fix closes a hazard, and only once" {
     expect refusal(staff.fix(cited, "2026-05-05")) == "409 already_fixed"
     expect staff.get("/mines/{mine}/hazards").int_at("items.size") == 0
     expect staff.get("/citations/{cited}").text_at("fix.day") == "2026-05-04"
+  })
+}
+
+test "a fix's refusals come in order" {
+  with_cited_mine((staff, ids) => {
+    _ = added(staff.fix(ids.citation, "2026-10-05"))
+    expect staff.fix(ids.visit, "2099-01-01").status() == 404
+    expect refusal(staff.fix(ids.citation, "2099-01-01")) == "400 future_date"
+    expect refusal(staff.fix(ids.citation, "2026-09-30")) == "409 out_of_order"
+    expect refusal(staff.fix(ids.citation, "2026-10-06")) == "409 already_fixed"
   })
 }
 

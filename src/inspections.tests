@@ -2,7 +2,7 @@
 import keys
 import server/scenarios { day, move_clock }
 import ./office { Office, added, refusal, withdraw }
-import ./scenes { Decided, with_decision }
+import ./scenes { Decided, with_cited_mine, with_decision }
 
 with scenarios, Keys, keys.KeyChecks = office.fake_keys()
 
@@ -95,6 +95,22 @@ test "the earlier decision gets a visit's hours first, and the earlier due is li
       expect staff.get("/inspections?{query}").status() == 400
       expect staff.get("/inspections?{query}").body == staff.get("/mines?{query}").body
     }
+  })
+}
+
+test "a late order for an earlier decision takes hours from an inspection that was done" {
+  with_cited_mine(today: "2027-01-07", (staff, ids) => {
+    (d, e) = (added(staff.decide()), added(staff.decide()))
+    _ = added(staff.order(e))
+    move_clock(day)
+    visit = added(staff.visit(ids.m, "2027-01-08", hours: 12))
+    expect summary(staff, "decision_id={e}") == "M done 10"
+
+    _ = added(staff.order(d))
+    expect summary(staff, "decision_id={d}") == "M done 10"
+    expect summary(staff, "decision_id={e}") == "M open 2"
+    expect summary(staff, "as_of={visit}") == "M done 10"
+    expect summary(staff, "as_of={visit}&decision_id={e}") == "M done 10"
   })
 }
 

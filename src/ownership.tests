@@ -2,6 +2,7 @@ import keys
 import tasks
 import server/scenarios
 import ./office { added, refusal, with_office }
+import ./scenes { with_cited_mine }
 
 with scenarios, Keys, keys.KeyChecks = office.fake_keys()
 
@@ -40,6 +41,17 @@ test "a mine's controllers include the parents of its operator's parents" {
     expect staff.get("/companies/{operator}/parents").json_at("items.0.parent_ids") == "[{holding}]"
     expect staff.set_parents(operator, [mine]).status() == 404
     expect refusal(staff.set_parents(top, [operator])) == "409 ownership_loop"
+  })
+}
+
+test "parents are counted as they're sent, and recorded once each" {
+  with_cited_mine((staff, ids) => {
+    expect staff.set_parents(ids.a, List.filled(101, ids.b)).status() == 400
+    _ = added(staff.set_parents(ids.a, List.filled(100, ids.b)))
+
+    history = staff.get("/companies/{ids.a}/parents")
+    expect history.int_at("items.size") == 1
+    expect history.json_at("items.0.parent_ids") == "[{ids.b}]"
   })
 }
 

@@ -1,6 +1,7 @@
 import keys
 import server/scenarios
-import ./office { listing, refusal, with_office }
+import ./office { added, listing, refusal, with_office }
+import ./scenes { with_cited_mine }
 
 with scenarios, Keys, keys.KeyChecks = office.fake_keys()
 
@@ -23,5 +24,28 @@ test "a mine is registered once" {
     expect staff.get("/mines?number=46-01437").int_at("items.0.id") == pit
     expect staff.get("/mines?number=46-0").int_at("items.size") == 0
     expect refusal(staff.registrar.post("/mines", listing("46-01437"))) == "409 number_taken"
+  })
+}
+
+test "each register has its own numbers" {
+  with_cited_mine((staff, _) => {
+    company = added(staff.registrar.post("/companies", listing("9001")))
+    mine = added(staff.registrar.post("/mines", listing("9001")))
+
+    for (path, noun, id, other_id) in [
+      ("/companies", "company", company, mine),
+      ("/mines", "mine", mine, company),
+    ] {
+      found = staff.get("{path}?number=9001&on=2000-01-01")
+      expect found.int_at("items.size") == 1 and found.int_at("items.0.id") == id
+
+      second = staff.registrar.post(path, listing("9001"))
+      expect refusal(second) == "409 number_taken"
+      expect second.text_at("error") == "another {noun} has that number"
+
+      missing = staff.get("{path}/{other_id}")
+      expect missing.status() == 404
+      expect missing.text_at("error") == "there's no {noun} {other_id}"
+    }
   })
 }

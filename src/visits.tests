@@ -23,6 +23,23 @@ test "a visit has some hours, on a past day when the mine had an operator" {
   })
 }
 
+test "visits are paged by day, and then id" {
+  with_cited_mine((staff, ids) => {
+    earlier = added(staff.visit(ids.m, "2026-09-01"))
+    same_day = added(staff.visit(ids.m, "2026-10-01", hours: 2))
+
+    path = "/mines/{ids.m}/visits?limit=1"
+    first = staff.get(path)
+    second = staff.get("{path}&after={first.text_at("next")}")
+    last = staff.get("{path}&after={second.text_at("next")}")
+    for (page, id) in [(first, earlier), (second, ids.visit), (last, same_day)] {
+      expect page.int_at("items.size") == 1 and page.int_at("items.0.id") == id
+    }
+
+    expect not last.contains(`"next"`)
+  })
+}
+
 test "a retry doesn't count a visit's hours twice, even if a reply is lost" {
   with_office(staff => {
     mine = staff.mine("PIT", staff.company("ACME"))

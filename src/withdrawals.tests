@@ -29,6 +29,19 @@ test "a withdrawn visit loses its hours but not its citations, and earlier reads
   })
 }
 
+test "companies and mines are permanent" {
+  with_cited_mine((staff, ids) => {
+    entries = staff.get("/entries").body
+    for id in [ids.b, ids.m] {
+      expect refusal(withdraw(staff.registrar, id)) == "409 permanent"
+      expect withdraw(staff.inspector, id).status() == 403
+    }
+
+    expect withdraw(office.admin(), 999).status() == 404
+    expect staff.get("/entries").body == entries
+  })
+}
+
 test "no withdrawal leaves a visit or a violation without an operator" {
   with_office(staff => {
     _ = added(staff.set_policy())
