@@ -101,16 +101,38 @@ pub fn entries(view: Viewpoint) -> sql.Rows<Entry> {
   Entry.rows().where("id <= {view.as_of}").read_only()
 }
 
-// The withdrawals that no reinstatement has undone. src/records says why this has `is false`.
-pub fn withdrawals_in_force(view: Viewpoint) -> sql.Rows<Entry> {
-  entries(view).where("""
-    withdraws is not null and exists (
+fn day_of(moment: Moment) -> Date { settings.Given<Zone>.get().to_local(moment).date }
+
+// ## What stands
+// With many withdrawals, the usual ways to leave rows out take quadratic time. `not in` does once
+// they outgrow work_mem, and `not exists` has Postgres expect no rows, and so join by nested loops.
+// So these two say `exists (…) is false`.
+
+// A record stands unless a withdrawal of it is in force. `id` is the rows' id column, with its
+// table's name.
+pub fn standing<T: sql.Named>(
+  rows: sql.Rows<T>,
+  kind: Kind,
+  id: sql.Fragment<T>,
+  view: Viewpoint,
+) -> sql.Rows<T> {
+  rows.where(
+    "exists (select 1 from {withdrawals_in_force(view, kind)} where entry.withdraws = {id}) is false"
+  )
+}
+
+// For looking up a record of this kind. A withdrawal is in force until a reinstatement undoes it,
+// and only a citation has those, so other kinds are spared the search.
+fn withdrawals_in_force(view: Viewpoint, kind: Kind) -> sql.Rows<Entry> {
+  withdrawals = entries(view).where("withdraws is not null")
+  if kind != :citation { return withdrawals }
+
+  withdrawals.where("""
+    exists (
       select 1 from {entries(view)} later where later.reinstates = entry.withdraws and later.id > entry.id
     ) is false
     """)
 }
-
-fn day_of(moment: Moment) -> Date { settings.Given<Zone>.get().to_local(moment).date }
 
 // ## Writing
 
@@ -143,7 +165,7 @@ pub fn withdraw(edit tx: Tx, caller: Writer, mistake: Entry, reason: Str) -> Vie
   if caller.role != Int(role) { fail error.forbidden("that needs the role {role}") }
 
   view = add_entry(edit tx, caller, mistake.kind, Correction { withdraws: mistake.id, reason })
-  if was_withdrawn(edit tx, view, mistake.id) {
+  if was_withdrawn(edit tx, view, mistake.kind, mistake.id) {
     fail error.conflict("that entry has already been withdrawn", code: "already_withdrawn")
   }
 
@@ -161,7 +183,7 @@ pub fn reinstate(edit tx: Tx, caller: Writer, citation_id: Int, reason: Str) -> 
   }
 
   view = add_entry(edit tx, caller, :citation, Correction { reinstates: citation_id, reason })
-  if not was_withdrawn(edit tx, view, citation_id) {
+  if not was_withdrawn(edit tx, view, :citation, citation_id) {
     fail error.conflict("that citation is standing", code: "not_withdrawn")
   }
 
@@ -169,9 +191,9 @@ pub fn reinstate(edit tx: Tx, caller: Writer, citation_id: Int, reason: Str) -> 
 }
 
 // Whether the record was withdrawn when the viewpoint's own entry was begun.
-fn was_withdrawn(edit tx: Tx, view: Viewpoint, record_id: Int) -> Bool {
+fn was_withdrawn(edit tx: Tx, view: Viewpoint, kind: Kind, id: Int) -> Bool {
   before = Viewpoint { as_of: view.as_of - 1, on: view.on }
-  tx.one<Int>("select id from {withdrawals_in_force(before)} where withdraws = {record_id}")
+  tx.one<Int>("select id from {withdrawals_in_force(before, kind)} where withdraws = {id}")
     is not none
 }
 

@@ -1,29 +1,14 @@
 // The only way to the tables of records. A read needs a viewpoint, and gets just the rows that had
-// been entered by then. A write needs a draft of the right kind, which only the right role can
-// begin.
+// been entered by then, and still stood. A write needs a draft of the right kind, which only the
+// right role can begin.
 import sql
 import server/tables
-import ./ledger { Draft, Viewpoint }
+import ./ledger { Draft, Viewpoint, standing }
 
 type Writable<T> = sql.Writable<T, sql.Everyone>
 
 fn entered<T: sql.Named>(rows: Writable<T>, view: Viewpoint) -> sql.Rows<T> {
   rows.read_only().where("id <= {view.as_of}")
-}
-
-// For the kinds of record that can be withdrawn. `id` is that column, with its table's name.
-fn unwithdrawn<T: sql.Named>(
-  rows: Writable<T>,
-  id: sql.Fragment<T>,
-  view: Viewpoint,
-) -> sql.Rows<T> {
-  // With many withdrawals, the usual ways to say this take quadratic time. `not in` does once they
-  // outgrow work_mem, and `not exists` has Postgres expect no rows, and so join by nested loops.
-  entered(rows, view).where("""
-    exists (
-      select 1 from {ledger.entries(view)} where entry.withdraws is not null and entry.withdraws = {id}
-    ) is false
-    """)
 }
 
 pub type Companies {}
@@ -52,7 +37,7 @@ pub type Operators {}
 Operators is tables.Shared { name = "operator_record" }
 
 pub fn operators(view: Viewpoint) -> sql.Rows<Operators> {
-  unwithdrawn(Operators.rows(), "operator_record.id", view)
+  standing(entered(Operators.rows(), view), :operator, "operator_record.id", view)
 }
 
 pub fn new_operator(draft: Draft) -> Writable<Operators> {
@@ -65,7 +50,7 @@ pub type Parents {}
 Parents is tables.Shared { name = "parent_record" }
 
 pub fn parents(view: Viewpoint) -> sql.Rows<Parents> {
-  unwithdrawn(Parents.rows(), "parent_record.id", view)
+  standing(entered(Parents.rows(), view), :parents, "parent_record.id", view)
 }
 
 pub fn new_parents(draft: Draft) -> Writable<Parents> {
@@ -78,7 +63,7 @@ pub type Policies {}
 Policies is tables.Shared { name = "policy" }
 
 pub fn policies(view: Viewpoint) -> sql.Rows<Policies> {
-  unwithdrawn(Policies.rows(), "policy.id", view)
+  standing(entered(Policies.rows(), view), :policy, "policy.id", view)
 }
 
 pub fn new_policy(draft: Draft) -> Writable<Policies> {
@@ -90,7 +75,9 @@ pub fn new_policy(draft: Draft) -> Writable<Policies> {
 pub type Visits {}
 Visits is tables.Shared { name = "visit" }
 
-pub fn visits(view: Viewpoint) -> sql.Rows<Visits> { unwithdrawn(Visits.rows(), "visit.id", view) }
+pub fn visits(view: Viewpoint) -> sql.Rows<Visits> {
+  standing(entered(Visits.rows(), view), :visit, "visit.id", view)
+}
 
 pub fn new_visit(draft: Draft) -> Writable<Visits> {
   proved require draft.kind == :visit
@@ -101,11 +88,8 @@ pub fn new_visit(draft: Draft) -> Writable<Visits> {
 pub type Citations {}
 Citations is tables.Shared { name = "citation" }
 
-// This is `unwithdrawn`, for the one kind of record that can be reinstated.
 pub fn citations(view: Viewpoint) -> sql.Rows<Citations> {
-  entered(Citations.rows(), view).where("""
-    exists (select 1 from {ledger.withdrawals_in_force(view)} where entry.withdraws = citation.id) is false
-    """)
+  standing(entered(Citations.rows(), view), :citation, "citation.id", view)
 }
 
 pub fn new_citation(draft: Draft) -> Writable<Citations> {
@@ -118,7 +102,7 @@ pub type AppealSteps {}
 AppealSteps is tables.Shared { name = "appeal_step" }
 
 pub fn appeal_steps(view: Viewpoint) -> sql.Rows<AppealSteps> {
-  unwithdrawn(AppealSteps.rows(), "appeal_step.id", view)
+  standing(entered(AppealSteps.rows(), view), :appeal_step, "appeal_step.id", view)
 }
 
 // Only for narrowing a search. Whatever is counted or shown has to come from `appeal_steps`.
@@ -135,7 +119,9 @@ pub fn new_appeal_step(draft: Draft) -> Writable<AppealSteps> {
 pub type Fixes {}
 Fixes is tables.Shared { name = "fix" }
 
-pub fn fixes(view: Viewpoint) -> sql.Rows<Fixes> { unwithdrawn(Fixes.rows(), "fix.id", view) }
+pub fn fixes(view: Viewpoint) -> sql.Rows<Fixes> {
+  standing(entered(Fixes.rows(), view), :fix, "fix.id", view)
+}
 
 pub fn new_fix(draft: Draft) -> Writable<Fixes> {
   proved require draft.kind == :fix
@@ -185,7 +171,7 @@ pub type Orders {}
 Orders is tables.Shared { name = "order_record" }
 
 pub fn orders(view: Viewpoint) -> sql.Rows<Orders> {
-  unwithdrawn(Orders.rows(), "order_record.id", view)
+  standing(entered(Orders.rows(), view), :order, "order_record.id", view)
 }
 
 pub fn new_order(draft: Draft) -> Writable<Orders> {
@@ -198,7 +184,7 @@ pub type Releases {}
 Releases is tables.Shared { name = "release_record" }
 
 pub fn releases(view: Viewpoint) -> sql.Rows<Releases> {
-  unwithdrawn(Releases.rows(), "release_record.id", view)
+  standing(entered(Releases.rows(), view), :release, "release_record.id", view)
 }
 
 pub fn new_release(draft: Draft) -> Writable<Releases> {
