@@ -72,7 +72,7 @@ fn hold_token(edit tx: Tx, by: SignedIn<Sender>) {
 
 fn token_ended() -> error.Error { error.new(401, "that token has ended", code: "token_ended") }
 
-// The caller of a change to the records. `ledger.begin` checks the role.
+// The caller of a change to the records. The ledger requires a role of it for each entry.
 pub check Writer { pub account_id: Int, pub role: Int }
 
 pub Writer is verbs.Caller<Sender> {
@@ -81,6 +81,12 @@ pub Writer is verbs.Caller<Sender> {
     hold_token(edit tx, by)
     Writer { account_id: by.id.account_id, role: by.role }
   }
+}
+
+pub fn Writer.require_role(self, role: Role) {
+  claim succeeds == (@role == Int(role))
+
+  if @role != Int(role) { fail error.forbidden("that needs the role {role}") }
 }
 
 pub check Admin { staff: Staff<Sender> }

@@ -14,10 +14,11 @@ import server/verbs
 import ./access { Role, Sender, Writer }
 import ./fields { Day }
 
-// What an entry records, who may make one, and who may ask to withdraw it.
-pub table Kind | author: Role     | withdrawer: Role {
-  company      | :registrar       | :registrar
-  mine         | :registrar       | :registrar
+// What an entry records, who may make one, and who may withdraw it. A kind that has no
+// withdrawer is permanent.
+pub table Kind | author: Role     | withdrawer: Role? {
+  company      | :registrar       | none
+  mine         | :registrar       | none
   operator     | :registrar       | :registrar
   parents      | :registrar       | :registrar
   policy       | :supervisor      | :supervisor
@@ -25,7 +26,7 @@ pub table Kind | author: Role     | withdrawer: Role {
   citation     | :inspector       | :appeals_officer
   appeal_step  | :appeals_officer | :appeals_officer
   fix          | :inspector       | :inspector
-  decision     | :supervisor      | :supervisor
+  decision     | :supervisor      | none
   order        | :supervisor      | :supervisor
   release      | :supervisor      | :supervisor
 }
@@ -51,7 +52,7 @@ pub data Entry is Json, Row {
 Entry is tables.Shared { name = "entry" }
 
 // Whether it only withdraws or reinstates another entry, and so has no record of its own.
-pub fn Entry.is_correction(self) -> Bool { @withdraws is not none or @reinstates is not none }
+fn Entry.is_correction(self) -> Bool { @withdraws is not none or @reinstates is not none }
 
 // ## Reading
 
@@ -87,15 +88,17 @@ pub Viewpoint is verbs.Caller<Sender> {
 }
 
 // Today, with every entry that has been committed.
-pub fn latest(edit tx: Tx) -> Viewpoint {
+fn latest(edit tx: Tx) -> Viewpoint {
   as_of = row.required(tx.one<Int>("select last_id from {Counter.rows()}"))
   Viewpoint { as_of, on: day_of(Clock.now()) }
 }
 
 // How things stood when this entry had just been made.
 pub fn viewpoint_of(edit tx: Tx, entry_id: Int) -> Viewpoint? {
-  Viewpoint { as_of: entry_id, on: (try tx.find<Entry>(Entry.rows(), entry_id)).recorded_on }
+  Viewpoint { as_of: entry_id, on: (try find_entry(edit tx, entry_id)).recorded_on }
 }
+
+fn find_entry(edit tx: Tx, id: Int) -> Entry? { tx.find<Entry>(Entry.rows(), id) }
 
 pub fn entries(view: Viewpoint) -> sql.Rows<Entry> {
   Entry.rows().where("id <= {view.as_of}").read_only()
@@ -148,76 +151,101 @@ pub fn begin(edit tx: Tx, caller: Writer, kind: Kind) -> Draft {
   claim if succeeds and kind is :operator | :parents { caller.role == Int(Role.registrar) }
   claim if succeeds and kind is :appeal_step { caller.role == Int(Role.appeals_officer) }
 
-  if caller.role != Int(kind.author) { fail error.forbidden("that needs the role {kind.author}") }
-
+  caller.require_role(kind.author)
   view = add_entry(edit tx, caller, kind, none)
   Draft { id: view.as_of, kind, view }
 }
 
-// Returns today, without the mistake. There's no draft, so whoever may withdraw a kind of record
-// doesn't get to add one.
-pub fn withdraw(edit tx: Tx, caller: Writer, mistake: Entry, reason: Str) -> Viewpoint {
+// An entry that has no record of its own, and changes whether an earlier one stands. Making one
+// gives no draft, so whoever may correct a kind of record doesn't get to add one.
+type Correction =
+  | withdrawal(mistake_id: Int, reason: Text)
+  | reinstatement(citation_id: Int, reason: Text)
+
+// Both viewpoints are today's. `before` has the mistake, and `after` has what's left without it.
+pub data Withdrawn { mistake: Entry, before: Viewpoint, after: Viewpoint }
+
+pub fn withdraw(edit tx: Tx, caller: Writer, id: Int, reason: Str) -> Withdrawn {
+  claim if succeeds {
+    any find_entry(_, sought) returned found { sought == id and found == result.mistake }
+  }
+
   // Nobody erases a violation without an appeals officer.
-  claim if succeeds and mistake.kind == :citation { caller.role == Int(Role.appeals_officer) }
-  claim if succeeds and mistake.kind != :citation { caller.role == Int(mistake.kind.author) }
+  claim if succeeds and result.mistake.kind == :citation {
+    caller.role == Int(Role.appeals_officer)
+  }
 
-  role = mistake.kind.withdrawer
-  if caller.role != Int(role) { fail error.forbidden("that needs the role {role}") }
+  claim if succeeds and result.mistake.kind != :citation {
+    caller.role == Int(result.mistake.kind.author)
+  }
 
-  view = add_entry(edit tx, caller, mistake.kind, Correction { withdraws: mistake.id, reason })
-  if was_withdrawn(edit tx, view, mistake.kind, mistake.id) {
+  mistake = find_entry(edit tx, id) else fail error.not_found("there's no entry {id}")
+
+  // For a permanent kind too, any role but its author's gets 403.
+  caller.require_role(mistake.kind.withdrawer else mistake.kind.author)
+  if mistake.kind.withdrawer is none or mistake.is_correction() {
+    fail error.conflict("that entry can't be withdrawn", code: "permanent")
+  }
+
+  after = add_entry(edit tx, caller, mistake.kind, :withdrawal(mistake.id, reason))
+  before = after.without_last_entry()
+  if is_withdrawn(edit tx, before, mistake) {
     fail error.conflict("that entry has already been withdrawn", code: "already_withdrawn")
   }
 
-  view
+  Withdrawn { mistake, before, after }
 }
 
-// Returns today, with the citation back. There's no draft, so the officer doesn't get to add one.
-pub fn reinstate(edit tx: Tx, caller: Writer, citation_id: Int, reason: Str) -> Viewpoint {
-  role = Role.appeals_officer
-  if caller.role != Int(role) { fail error.forbidden("that needs the role {role}") }
+// Returns today, with the citation back.
+pub fn reinstate(edit tx: Tx, caller: Writer, id: Int, reason: Str) -> Viewpoint {
+  caller.require_role(:appeals_officer)
+  citation = find_entry(edit tx, id) else fail no_citation(id)
+  if citation.kind != :citation or citation.is_correction() { fail no_citation(id) }
 
-  found = tx.find<Entry>(Entry.rows(), citation_id)
-  if not (found is some(entry) and entry.kind == :citation and not entry.is_correction()) {
-    fail error.not_found("there's no citation {citation_id}")
-  }
-
-  view = add_entry(edit tx, caller, :citation, Correction { reinstates: citation_id, reason })
-  if not was_withdrawn(edit tx, view, :citation, citation_id) {
+  after = add_entry(edit tx, caller, :citation, :reinstatement(citation.id, reason))
+  if not is_withdrawn(edit tx, after.without_last_entry(), citation) {
     fail error.conflict("that citation is standing", code: "not_withdrawn")
   }
 
-  view
+  after
 }
 
-// Whether the record was withdrawn when the viewpoint's own entry was begun.
-fn was_withdrawn(edit tx: Tx, view: Viewpoint, kind: Kind, id: Int) -> Bool {
-  before = Viewpoint { as_of: view.as_of - 1, on: view.on }
-  tx.one<Int>("select id from {withdrawals_in_force(before, kind)} where withdraws = {id}")
-    is not none
-}
+fn no_citation(id: Int) -> error.Error { error.not_found("there's no citation {id}") }
 
-data Correction { withdraws: Int? = none, reinstates: Int? = none, reason: Text }
+fn Viewpoint.without_last_entry(self) -> Viewpoint { Viewpoint { as_of: @as_of - 1, on: @on } }
+
+fn is_withdrawn(edit tx: Tx, view: Viewpoint, record: Entry) -> Bool {
+  withdrawals = withdrawals_in_force(view, record.kind)
+  tx.one<Int>("select id from {withdrawals} where withdraws = {record.id}") is not none
+}
 
 // The counter's row stays locked until the commit, so changes take turns, what each has checked
 // stays true, and entries are committed in order.
 fn add_entry(edit tx: Tx, caller: Writer, kind: Kind, correction: Correction?) -> Viewpoint {
   // Every entry is added here, so only an appeals officer brings a citation back.
-  proved require correction?.reinstates is none or caller.role == Int(Role.appeals_officer)
+  proved require columns_for(correction).1 is none or caller.role == Int(Role.appeals_officer)
 
   id = row.required(
     tx.execute_one<Int>("update {Counter.rows()} set last_id = last_id + 1 returning last_id")
   )
   now = Clock.now()
   today = day_of(now)
-  (withdraws, reinstates, reason) =
-    (correction?.withdraws, correction?.reinstates, correction?.reason)
+  (withdraws, reinstates, reason) = columns_for(correction)
   tx.execute("""
     insert into {Entry.rows()} (id, kind, account_id, recorded_at, recorded_on, withdraws, reinstates, reason)
     values ({id}, {kind}, {caller.account_id}, {now}, {today}, {withdraws}, {reinstates}, {reason})
     """)
 
   Viewpoint { as_of: id, on: today }
+}
+
+// An entry's `withdraws`, `reinstates` and `reason`.
+fn columns_for(correction: Correction?) -> (Int?, Int?, Text?) {
+  match correction {
+    none => (none, none, none)
+    some(:withdrawal(mistake_id, reason)) => (mistake_id, none, reason)
+    some(:reinstatement(citation_id, reason)) => (none, citation_id, reason)
+  }
 }
 
 // For a day on which something is said to have happened.

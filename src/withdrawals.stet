@@ -1,6 +1,5 @@
 // A mistaken entry is withdrawn by a later one, so earlier viewpoints still see it. A citation
 // that was withdrawn by mistake is reinstated in the same way.
-import error
 import json { Json }
 import server/db { Tx }
 import server/http { Created }
@@ -9,7 +8,7 @@ import ./access { Router, Writer }
 import ./appeals
 import ./citations
 import ./fields { Added, Prose }
-import ./ledger { Entry, Viewpoint }
+import ./ledger { Withdrawn }
 import ./ownership
 
 pub fn add_routes(edit router: Router) {
@@ -20,27 +19,19 @@ pub fn add_routes(edit router: Router) {
 data NewCorrection is Json { reason: Prose }
 
 fn add_withdrawal(caller: Writer, edit tx: Tx, id: Int, new: NewCorrection) -> Created<Added> {
-  before = ledger.latest(edit tx)
-  entry =
-    tx.find<Entry>(ledger.entries(before), id) else fail error.not_found("there's no entry {id}")
-  after = ledger.withdraw(edit tx, caller, entry, new.reason)
-  if entry.is_correction() { fail permanent() }
+  Withdrawn { mistake, before, after } = ledger.withdraw(edit tx, caller, id, new.reason)
 
-  // `before` has the record, and `after` has what's left without it.
-  match entry.kind {
+  // Other records may rest on the mistake.
+  match mistake.kind {
     :policy | :visit | :fix | :order | :release => {}
     :operator => ownership.check_without_operator(edit tx, before, after, id)
     :parents => ownership.check_without_parents(edit tx, before, after, id)
     :appeal_step => appeals.check_without_step(edit tx, before, after, id)
     :citation => citations.check_unused(edit tx, after, id)
-    :company | :mine | :decision => fail permanent()
+    :company | :mine | :decision => panic("the ledger withdraws no permanent kind")
   }
 
   Created(Added { id: after.as_of })
-}
-
-fn permanent() -> error.Error {
-  error.conflict("that entry can't be withdrawn", code: "permanent")
 }
 
 fn add_reinstatement(caller: Writer, edit tx: Tx, id: Int, new: NewCorrection) -> Created<Added> {
