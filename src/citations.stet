@@ -68,13 +68,9 @@ fn add_citation(caller: Writer, edit tx: Tx, id: Int, new: NewCitation) -> Creat
   Created(Added { id: draft.id })
 }
 
-// A withdrawn citation's number is free, so no index can check this. The ledger's lock keeps it
-// true.
 fn refuse_taken_number(edit tx: Tx, view: Viewpoint, id: Int, number: Str) {
-  if tx.one<Int>("select id from {records.citations(view)} where number = {number} and id <> {id}")
-      is not none {
-    fail error.conflict("another citation has that number", code: "number_taken")
-  }
+  others = records.citations(view).where("number = {number} and id <> {id}")
+  ledger.refuse_if_any(edit tx, others, "another citation has that number", code: "number_taken")
 }
 
 // While the citation was withdrawn, it may have lost its operator or its number.

@@ -49,10 +49,8 @@ fn add_fix(caller: Writer, edit tx: Tx, id: Int, new: NewFix) -> Created<Added> 
     fail error.conflict("that's before the violation", code: "out_of_order")
   }
 
-  if tx.one<Int>("select id from {records.fixes(draft.view)} where citation_id = {citation.id}")
-      is not none {
-    fail error.conflict("the hazard has already been fixed", code: "already_fixed")
-  }
+  fixes = records.fixes(draft.view).where("citation_id = {citation.id}")
+  ledger.refuse_if_any(edit tx, fixes, "the hazard has already been fixed", code: "already_fixed")
 
   tx.insert(records.new_fix(draft), Fix { id: draft.id, citation_id: citation.id, day: new.day })
   Created(Added { id: draft.id })

@@ -254,3 +254,17 @@ pub fn Draft.refuse_future(self, day: Date) {
     fail error.bad_request("that day is in the future", code: "future_date")
   }
 }
+
+// Fails with 409 if there are any of these rows. It's for the rules that allow just one standing
+// record, which no unique index can check, since a withdrawn record keeps its row. Call it once the
+// entry has been added, so that the ledger's lock keeps the answer true.
+pub fn refuse_if_any<T: sql.Named>(
+  edit tx: Tx,
+  rivals: sql.Rows<T>,
+  reason: error.Sentence,
+  code: error.Sentence,
+) {
+  if tx.one<Int>("select id from {rivals} limit 1") is not none {
+    fail error.conflict(reason, code)
+  }
+}

@@ -62,11 +62,13 @@ fn add_order(caller: Writer, edit tx: Tx, id: Int, new: NewOrder) -> Created<Add
     fail error.conflict("`due_by` isn't after the decision's day", code: "out_of_order")
   }
 
-  // A withdrawn order keeps its row, so no index can check this. The ledger's lock keeps it true.
-  if tx.one<Int>("select id from {records.orders(draft.view)} where decision_id = {decision.id}")
-      is not none {
-    fail error.conflict("the decision already has an order", code: "already_ordered")
-  }
+  orders = records.orders(draft.view).where("decision_id = {decision.id}")
+  ledger.refuse_if_any(
+    edit tx,
+    orders,
+    "the decision already has an order",
+    code: "already_ordered",
+  )
 
   tx.insert(records.new_order(draft), OrderRecord {
     id: draft.id,
@@ -102,13 +104,14 @@ fn add_release(caller: Writer, edit tx: Tx, id: Int, new: NewRelease) -> Created
     fail error.conflict("the decision didn't list that company", code: "not_listed")
   }
 
-  earlier = tx.one<Int>("""
-    select id from {records.releases(draft.view)}
-    where decision_id = {decision.id} and company_id = {company_id}
-    """)
-  if earlier is not none {
-    fail error.conflict("the company has already been released", code: "already_released")
-  }
+  releases =
+    records.releases(draft.view).where("decision_id = {decision.id} and company_id = {company_id}")
+  ledger.refuse_if_any(
+    edit tx,
+    releases,
+    "the company has already been released",
+    code: "already_released",
+  )
 
   policy = policies.policy_on(edit tx, draft.view, draft.view.on)
   if standings.listed_among(edit tx, draft.view, policy, [company_id]).has(company_id) {

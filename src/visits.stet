@@ -1,5 +1,4 @@
 // Inspectors enter their visits, one for each day at a mine.
-import error
 import json { Json }
 import server/db { Page, Tx }
 import server/http { Created }
@@ -36,16 +35,16 @@ fn add_visit(caller: Writer, edit tx: Tx, id: Int, new: NewVisit) -> Created<Add
   draft.refuse_future(new.day)
   _ = ownership.controllers(edit tx, draft.view, mine.id, new.day)
 
-  // A withdrawn visit keeps its row, and older copies may stand, so no index can check this. The
-  // ledger's lock keeps it true.
-  earlier = tx.one<Int>("""
-    select visit.id from {records.visits(draft.view)} join {ledger.entries(draft.view)} on entry.id = visit.id
-    where mine_id = {mine.id} and day = {new.day} and hours = {new.hours} and account_id = {caller.account_id}
-    limit 1
+  copies = records.visits(draft.view).where("""
+    mine_id = {mine.id} and day = {new.day} and hours = {new.hours} and exists (
+      select 1 from {ledger.entries(draft.view)} where entry.id = visit.id and entry.account_id = {caller.account_id})
     """)
-  if earlier is not none {
-    fail error.conflict("you have already entered that visit", code: "already_entered")
-  }
+  ledger.refuse_if_any(
+    edit tx,
+    copies,
+    "you have already entered that visit",
+    code: "already_entered",
+  )
 
   tx.insert(records.new_visit(draft), Visit {
     id: draft.id,
