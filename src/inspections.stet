@@ -14,7 +14,7 @@ import ./ledger { Viewpoint }
 import ./orders
 import ./ownership
 import ./records
-import ./register { Mine }
+import ./register { Registration }
 import ./rules/coverage { Order }
 import ./rules/progress { Inspection, Status }
 import ./rules/thresholds { Window }
@@ -23,7 +23,7 @@ import ./visits { visits_during }
 
 pub fn add_routes(edit router: Router) { router.query("GET /inspections", list_inspections) }
 
-data Item is Json { inspection: Flat<Inspection>, mine: Mine, operator_id: Int }
+data Item is Json { inspection: Flat<Inspection>, mine: Registration, operator_id: Int }
 
 data Filter {
   status: Status? = none,
@@ -77,7 +77,9 @@ fn items_at(edit tx: Tx, view: Viewpoint, in_force: [Order], mine_ids: [Int]) ->
   cited = hazards.open_since(edit tx, view, first_day, mine_ids).group_by(hazard => hazard.mine_id)
 
   var items = List<Item>()
-  for mine in tx.all<Mine>("select * from {records.mines(view)} where id = any({mine_ids})") {
+  for mine in tx.all<Registration>(
+    "select * from {records.mines(view)} where id = any({mine_ids})"
+  ) {
     // No order covers a mine that has yet to have an operator.
     operator_id = (control.operator_on(mine.id, view.on) else continue).operator_id
     ties = coverage.ties_to(control, mine.id, cited.get(mine.id) else [], window)

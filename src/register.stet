@@ -7,7 +7,7 @@ import server/http { Created }
 import server/verbs { Verbs }
 import ./access { Router, Writer }
 import ./fields { Added, Name, Number, Paging }
-import ./ledger { Viewpoint }
+import ./ledger { Draft, Kind, Viewpoint }
 import ./records
 
 pub fn add_routes(edit router: Router) {
@@ -19,64 +19,87 @@ pub fn add_routes(edit router: Router) {
   router.query("GET /mines/:id", show_mine)
 }
 
-data NewListing is Json { number: Number, name: Name }
+// ## Either register
+
+// A company or a mine.
+pub data Registration is Json, Row { id: Int, number: Text, name: Text }
+
+data NewRegistration is Json { number: Number, name: Name }
+
+// A registration is never withdrawn, so a unique index keeps each register's numbers apart. Nothing
+// stops one company or mine from being registered again under another number.
+fn add<T: sql.Named>(
+  edit tx: Tx,
+  draft: Draft,
+  register: sql.Writable<T, sql.Everyone>,
+  new: NewRegistration,
+) -> Created<Added> {
+  Created(
+    tx.execute_one<Added>("""
+      insert into {register} (id, number, name)
+      values ({draft.id}, {new.number}, {new.name}) on conflict (number) do nothing returning id
+      """)
+      else fail error.conflict("another {draft.kind} has that number", code: "number_taken")
+  )
+}
 
 data Search { number: Number? = none }
 Search is http.Query { null_is_none = false }
 
+fn list<T: sql.Named>(
+  edit tx: Tx,
+  take register: sql.Rows<T>,
+  search: Search,
+  paging: Paging,
+) -> Page<Registration> {
+  var rows = register
+  if search.number is some(number) { rows = rows.where("number = {number}") }
+  tx.page<Registration>(rows, "id", paging.page())
+}
+
+fn find<T: sql.Named>(edit tx: Tx, register: sql.Rows<T>, kind: Kind, id: Int) -> Registration {
+  tx.find<Registration>(register, id) else fail error.not_found("there's no {kind} {id}")
+}
+
 // ## Companies
 
-pub data Company is Json, Row { id: Int, number: Text, name: Text }
-
-// The official number is unique, so that a company's record can't be split in two.
-fn add_company(caller: Writer, edit tx: Tx, new: NewListing) -> Created<Added> {
+fn add_company(caller: Writer, edit tx: Tx, new: NewRegistration) -> Created<Added> {
   draft = ledger.begin(edit tx, caller, :company)
-  Created(
-    tx.execute_one<Added>("""
-      insert into {records.new_company(draft)} (id, number, name)
-      values ({draft.id}, {new.number}, {new.name}) on conflict (number) do nothing returning id
-      """)
-      else fail error.conflict("another company has that number", code: "number_taken")
-  )
+  add(edit tx, draft, records.new_company(draft), new)
 }
 
-fn list_companies(view: Viewpoint, edit tx: Tx, search: Search, paging: Paging) -> Page<Company> {
-  var rows = records.companies(view)
-  if search.number is some(number) { rows = rows.where("number = {number}") }
-  tx.page<Company>(rows, "id", paging.page())
+fn list_companies(
+  view: Viewpoint,
+  edit tx: Tx,
+  search: Search,
+  paging: Paging,
+) -> Page<Registration> {
+  list(edit tx, records.companies(view), search, paging)
 }
 
-fn show_company(view: Viewpoint, edit tx: Tx, id: Int) -> Company { company(edit tx, view, id) }
+fn show_company(view: Viewpoint, edit tx: Tx, id: Int) -> Registration {
+  company(edit tx, view, id)
+}
 
 // Fails with 404 if there's none.
-pub fn company(edit tx: Tx, view: Viewpoint, id: Int) -> Company {
-  tx.find<Company>(records.companies(view), id) else fail error.not_found("there's no company {id}")
+pub fn company(edit tx: Tx, view: Viewpoint, id: Int) -> Registration {
+  find(edit tx, records.companies(view), :company, id)
 }
 
 // ## Mines
 
-pub data Mine is Json, Row { id: Int, number: Text, name: Text }
-
-fn add_mine(caller: Writer, edit tx: Tx, new: NewListing) -> Created<Added> {
+fn add_mine(caller: Writer, edit tx: Tx, new: NewRegistration) -> Created<Added> {
   draft = ledger.begin(edit tx, caller, :mine)
-  Created(
-    tx.execute_one<Added>("""
-      insert into {records.new_mine(draft)} (id, number, name)
-      values ({draft.id}, {new.number}, {new.name}) on conflict (number) do nothing returning id
-      """)
-      else fail error.conflict("another mine has that number", code: "number_taken")
-  )
+  add(edit tx, draft, records.new_mine(draft), new)
 }
 
-fn list_mines(view: Viewpoint, edit tx: Tx, search: Search, paging: Paging) -> Page<Mine> {
-  var rows = records.mines(view)
-  if search.number is some(number) { rows = rows.where("number = {number}") }
-  tx.page<Mine>(rows, "id", paging.page())
+fn list_mines(view: Viewpoint, edit tx: Tx, search: Search, paging: Paging) -> Page<Registration> {
+  list(edit tx, records.mines(view), search, paging)
 }
 
-fn show_mine(view: Viewpoint, edit tx: Tx, id: Int) -> Mine { mine(edit tx, view, id) }
+fn show_mine(view: Viewpoint, edit tx: Tx, id: Int) -> Registration { mine(edit tx, view, id) }
 
 // Fails with 404 if there's none.
-pub fn mine(edit tx: Tx, view: Viewpoint, id: Int) -> Mine {
-  tx.find<Mine>(records.mines(view), id) else fail error.not_found("there's no mine {id}")
+pub fn mine(edit tx: Tx, view: Viewpoint, id: Int) -> Registration {
+  find(edit tx, records.mines(view), :mine, id)
 }

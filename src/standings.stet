@@ -11,7 +11,7 @@ import ./ledger { Viewpoint }
 import ./ownership
 import ./policies
 import ./records
-import ./register { Company }
+import ./register { Registration }
 import ./rules/control { OperatorRecord, ParentRecord }
 import ./rules/liability { Case, Citation }
 import ./rules/tally { Facts, Finding, Standing, Tally, Visit }
@@ -91,7 +91,7 @@ pub fn listed_among(edit tx: Tx, view: Viewpoint, policy: Policy, company_ids: [
 // One company's standing, with every record that it rests on.
 pub data Evidence is Json {
   as_of: Int,
-  company: Company,
+  company: Registration,
   policy: Policy,
   window: Window,
   standing: Standing,
