@@ -24,9 +24,10 @@ pub fn steps_of(edit tx: Tx, view: Viewpoint, citation_ids: [Int]) -> Map<Int, L
   steps.group_by(step => step.citation_id)
 }
 
-// The citations at these mines that are under appeal on the viewpoint's day, or have had a step
-// since `first_day`. This may find too many, and at other mines too.
-pub fn unsettled_before(
+// The citations at these mines whose appeals have been open at any time from `first_day` to the
+// viewpoint's day: those that still are, and those that have had a step in that time. This may also
+// find some that were settled earlier, or are at other mines.
+pub fn may_be_open_since(
   edit tx: Tx,
   view: Viewpoint,
   first_day: Date,

@@ -1,7 +1,17 @@
-// The tables. A record has the id of its entry in the ledger, and is never updated or deleted.
+// The tables, and the settings that large reads of them need. A record has the id of its entry in
+// the ledger, and is never updated or deleted.
 import server/db
 import server/db_rules
 import server/idempotency_sql
+
+// Call this before loading many mines' records. After a few runs Postgres would keep one plan for
+// any list of mines, which goes through all their years of citations. It would also spend longer
+// compiling a statement than running it.
+pub fn plan_afresh(edit tx: db.Tx) {
+  _ = tx.one<Text>(
+    "select set_config('plan_cache_mode', 'force_custom_plan', true) || set_config('jit', 'off', true)"
+  )
+}
 
 pub type Migrations {}
 

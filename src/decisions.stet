@@ -15,6 +15,7 @@ import ./records
 import ./rules/tally { Standing }
 import ./rules/thresholds { Policy, Window }
 import ./standings { Evidence }
+import ./tallies
 
 pub fn add_routes(edit router: Router) {
   router.change("POST /decisions", add_decision)
@@ -31,7 +32,7 @@ data NewDecision is Json { reason: Prose }
 fn add_decision(caller: Writer, edit tx: Tx, new: NewDecision) -> Created<Added> {
   draft = ledger.begin(edit tx, caller, :decision)
   policy = policies.policy_on(edit tx, draft.view, draft.view.on)
-  tally = standings.tally_all(edit tx, draft.view, policy)
+  tally = tallies.tally_all(edit tx, draft.view, policy)
   listed = tally.repeat_offenders(policy)
   unlisted = tx.all<Int>("select id from {records.companies(draft.view)}")
     .map(company_id => tally.standing(company_id))

@@ -8,6 +8,7 @@ import server/db { Page, Tx }
 import server/http
 import server/verbs { Verbs }
 import ./access { Router }
+import ./database
 import ./fields { Paging }
 import ./hazards
 import ./ledger { Viewpoint }
@@ -18,7 +19,6 @@ import ./register { Registration }
 import ./rules/coverage { Order }
 import ./rules/progress { Inspection, Status }
 import ./rules/thresholds { Window }
-import ./standings
 import ./visits { visits_during }
 
 pub fn add_routes(edit router: Router) { router.query("GET /inspections", list_inspections) }
@@ -55,7 +55,7 @@ fn list_inspections(view: Viewpoint, edit tx: Tx, filter: Filter, paging: Paging
   wanted = paging.page()
   after = wanted.after.map(cursor => Place.read(cursor) else fail bad_cursor())
 
-  standings.plan_afresh(edit tx)
+  database.plan_afresh(edit tx)
   in_force = orders.in_force(edit tx, view)
   items = items_at(edit tx, view, in_force, candidate_mines(edit tx, view, in_force, filter))
     .filter(item => filter.matches(item))

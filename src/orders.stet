@@ -15,7 +15,7 @@ import ./policies
 import ./records
 import ./rules/coverage { Order }
 import ./rules/thresholds { Hours }
-import ./standings
+import ./tallies
 import ./visits { VisitHours }
 
 pub fn add_routes(edit router: Router) {
@@ -114,7 +114,7 @@ fn add_release(caller: Writer, edit tx: Tx, id: Int, new: NewRelease) -> Created
   )
 
   policy = policies.policy_on(edit tx, draft.view, draft.view.on)
-  if standings.listed_among(edit tx, draft.view, policy, [company_id]).has(company_id) {
+  if tallies.listed_among(edit tx, draft.view, policy, [company_id]).has(company_id) {
     fail error.conflict("the company is on today's list", code: "still_listed")
   }
 
@@ -138,7 +138,7 @@ fn list_releases(view: Viewpoint, edit tx: Tx, id: Int, paging: Paging) -> Page<
 
   company_ids = page.items.map(record => record.release.company_id)
   listed: List<Int> = if policies.in_force(edit tx, view, view.on) is some(policy) {
-    standings.listed_among(edit tx, view, policy, company_ids)
+    tallies.listed_among(edit tx, view, policy, company_ids)
   } else {
     []
   }
