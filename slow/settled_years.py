@@ -10,7 +10,8 @@ import sys
 import time
 
 sys.path.insert(0, str(pathlib.Path(__file__).resolve().parents[1] / "test"))
-from national_scale import MINES, VISITS, call, hire, run_sql, set_policy, with_server
+from country import MINES, VISITS, load_records, set_policy
+from harness import call, hire, run_sql, serving
 
 SETTLED = 10 * VISITS
 
@@ -42,7 +43,7 @@ def list_and_seconds(token):
     return companies, sum(times)
 
 
-def check():
+def check_settled_years():
     supervisor = hire("supervisor")
     set_policy(supervisor, "final_day")
     listed, seconds = list_and_seconds(supervisor)
@@ -52,4 +53,6 @@ def check():
     assert seconds_later < 2 * seconds
 
 
-with_server(check)
+with serving():
+    load_records()
+    check_settled_years()

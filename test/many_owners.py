@@ -2,35 +2,31 @@
 """Runs the built server on companies with very large histories of owners."""
 import json
 import random
-import time
 import urllib.error
 from datetime import date, timedelta
+from functools import partial
 
-from national_scale import call, hire, run_sql, serving
+from harness import call, hire, run_sql, serving, timed
 
-LIMIT = 10  # seconds, for any reply
 START = date(2000, 1, 1)
 TODAY = date.today()
 SOLD, VISITED = TODAY - timedelta(372), TODAY - timedelta(99)
 
-
-def answer(token, path, body=None):
-    """The reply, or a refusal's status and code."""
-    start = time.monotonic()
-    try:
-        reply = call(token, path, body)
-    except urllib.error.HTTPError as refusal:
-        reply = f"{refusal.code} {json.load(refusal).get('code')}"
-    seconds = time.monotonic() - start
-    print(f"{seconds:6.2f} s  {path}  {reply if isinstance(reply, str) else ''}", flush=True)
-    assert seconds < LIMIT
-    return reply
+# Any reply has to come within 10 seconds.
+answer = partial(timed, limit=10)
 
 
 def added(token, path, body):
-    reply = answer(token, path, body)
-    assert "id" in reply, reply
-    return reply["id"]
+    return answer(token, path, body)["id"]
+
+
+def refusal(token, path, body):
+    """A refusal's status and code, such as "409 ownership_loop"."""
+    try:
+        reply = answer(token, path, body)
+    except urllib.error.HTTPError as error:
+        return f"{error.code} {json.load(error).get('code')}"
+    raise AssertionError(f"{path} was accepted: {reply}")
 
 
 class Office:
@@ -84,7 +80,7 @@ def check_former_owners(office):
     sale = added(office.registrar, f"/companies/{a}/parents", {"parent_ids": [b], "since": str(SOLD)})
     assert office.listed() == {a, b}
     loop = {"parent_ids": [a], "since": "2010-01-01"}
-    assert answer(office.registrar, f"/companies/{tops[0]}/parents", loop) == "409 ownership_loop"
+    assert refusal(office.registrar, f"/companies/{tops[0]}/parents", loop) == "409 ownership_loop"
     added(office.registrar, f"/entries/{sale}/withdrawal", {"reason": "Fell through"})
     assert office.listed() == {a, *parents, *tops[1:]}
 
@@ -155,7 +151,7 @@ def check_every_route(office, history):
     assert office.listed() & {company, buyer, *above} == {company, buyer}
     added(registrar, f"/entries/{sale}/withdrawal", mistake)
     loop = {"parent_ids": [company], "since": str(VISITED)}
-    assert answer(registrar, f"/companies/{above[-1]}/parents", loop) == "409 ownership_loop"
+    assert refusal(registrar, f"/companies/{above[-1]}/parents", loop) == "409 ownership_loop"
     assert office.listed() & {company, buyer, *above} == {company, *above}
 
 
