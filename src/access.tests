@@ -4,7 +4,7 @@ import server/db
 import server/request_search
 import server/scenarios { TestClient, anonymous, wait }
 import server/test_db
-import ./office { Office, added, admin, listing, with_office, with_server, withdraw }
+import ./office { Office, added, admin, registration, with_office, with_server, withdraw }
 
 with scenarios, Keys, keys.KeyChecks = office.fake_keys()
 
@@ -28,8 +28,8 @@ fn valid_requests(staff: Office) -> Requests {
   policy = `{"since":"2026-01-01","window_days":9,"min_violations":1,"min_per_100_hours":1,"appeal_days":9}`
 
   writes: List<(TestClient, Text, Text)> = [
-    (staff.registrar, "/companies", listing("NEW")),
-    (staff.registrar, "/mines", listing("NEW")),
+    (staff.registrar, "/companies", registration("NEW")),
+    (staff.registrar, "/mines", registration("NEW")),
     (
       staff.registrar,
       "/mines/{mine}/operators",
@@ -128,7 +128,7 @@ test "nothing is entered under a token after its revocation has been answered" {
     (statuses, entered) = simulate(
       only: [],
       () => tasks.all(
-        () => tasks.map_index(3, i => reg.post("/companies", listing("C{i}")).status()),
+        () => tasks.map_index(3, i => reg.post("/companies", registration("C{i}")).status()),
         () => {
           expect admin().delete("/accounts/2/token").status() == 204
           admin().get("/entries").int_at("items.size")

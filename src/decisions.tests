@@ -182,13 +182,13 @@ test "a decision from before every company's figures were stored still has its e
 }
 
 test "a decision that races an appeal goes by exactly the entries before it" {
-  with_cited_mine(visited_on: "2026-05-01", (staff, ids) => {
+  with_cited_mine((staff, ids) => {
     appeal_at = each(0, 1)
     entries = tasks.map_index(
       2,
       i => added(
         if i == appeal_at {
-          staff.appeal(ids.citation, :filed, "2026-05-02")
+          staff.appeal(ids.citation, :filed, "2026-10-02")
         } else {
           staff.decide()
         }

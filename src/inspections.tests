@@ -1,4 +1,4 @@
-// Most of these are the cases in the owner's request for closer inspections. Days are in 2027.
+// Which inspections an order leads to, and how each stands as the days pass. Days are in 2027.
 import keys
 import server/scenarios { day, move_clock }
 import ./office { Office, added, refusal, withdraw }

@@ -1,7 +1,7 @@
 import keys
 import tasks
 import server/scenarios { day, move_clock }
-import ./office { added, hire, listing, refusal, with_office, with_server }
+import ./office { added, hire, registration, refusal, with_office, with_server }
 
 with scenarios, Keys, keys.KeyChecks = office.fake_keys()
 
@@ -32,7 +32,7 @@ test "a read as of an entry is for that entry's day, unless it names another" {
 test "an entry says who made it, and on which day in the inspectorate's time zone" {
   with_server(["TIME_ZONE=Pacific/Honolulu"], () => {
     reg = hire("reg", :registrar)
-    entry = reg.get("/entries/{added(reg.post("/companies", listing("A")))}")
+    entry = reg.get("/entries/{added(reg.post("/companies", registration("A")))}")
     expect entry.text_at("kind") == "company" and entry.int_at("account_id") == 2
     expect entry.text_at("recorded_on") == "2027-02-28"
   })
@@ -41,7 +41,7 @@ test "an entry says who made it, and on which day in the inspectorate's time zon
 test "entries made at once are numbered in turn, and a refused one leaves no gap" {
   with_office(staff => {
     statuses =
-      tasks.map_index(8, i => staff.registrar.post("/companies", listing("C{i % 4}")).status())
+      tasks.map_index(8, i => staff.registrar.post("/companies", registration("C{i % 4}")).status())
     expect statuses.sorted() == [201, 201, 201, 201, 409, 409, 409, 409]
     entries = staff.get("/entries")
     expect entries.int_at("items.size") == 4 and entries.int_at("items.3.id") == 4

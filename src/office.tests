@@ -81,7 +81,7 @@ pub fn added(reply: Reply) -> Int {
 // A refusal's status and code, such as "409 number_taken".
 pub fn refusal(reply: Reply) -> Text { "{reply.status()} {reply.text_at("code")}" }
 
-pub fn listing(number: Str) -> Text {
+pub fn registration(number: Str) -> Text {
   json.object().put("number", number).put("name", "Name of {number}").finish()
 }
 
@@ -94,12 +94,12 @@ pub fn Office.listed(self, query: Str = "") -> List<Int> {
 }
 
 pub fn Office.company(self, number: Str) -> Int {
-  added(@registrar.post("/companies", listing(number)))
+  added(@registrar.post("/companies", registration(number)))
 }
 
 // A mine that this company has run since 2020.
 pub fn Office.mine(self, number: Str, operator_id: Int) -> Int {
-  id = added(@registrar.post("/mines", listing(number)))
+  id = added(@registrar.post("/mines", registration(number)))
   _ = added(@sell(id, operator_id, "2020-01-01"))
   id
 }

@@ -9,14 +9,13 @@ import server/http { Created }
 import server/verbs { Verbs }
 import ./access { Router, Writer }
 import ./decisions
-import ./fields { Added, Day, Paging, Prose }
+import ./fields { Added, Day, HoursAtMine, Paging, Prose }
 import ./ledger { Viewpoint }
 import ./policies
 import ./records
 import ./rules/coverage { Order }
 import ./rules/thresholds { Hours }
 import ./tallies
-import ./visits { VisitHours }
 
 pub fn add_routes(edit router: Router) {
   router.change("POST /decisions/:id/order", add_order)
@@ -52,7 +51,7 @@ pub fn in_force(edit tx: Tx, view: Viewpoint) -> List<Order> {
 
 // ## Orders
 
-data NewOrder is Json { hours: VisitHours, due_by: Day }
+data NewOrder is Json { hours: HoursAtMine, due_by: Day }
 data OrderRecord is Row { id: Int, decision_id: Int, hours: Hours, due_by: Date }
 
 fn add_order(caller: Writer, edit tx: Tx, id: Int, new: NewOrder) -> Created<Added> {

@@ -140,6 +140,7 @@ pub fn new_decision(draft: Draft) -> Writable<Decisions> {
   Decisions.rows()
 }
 
+// The figures of each company that a decision listed.
 pub type Listings {}
 Listings is tables.Shared { name = "listing" }
 

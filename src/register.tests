@@ -1,6 +1,6 @@
 import keys
 import server/scenarios
-import ./office { added, listing, refusal, with_office }
+import ./office { added, registration, refusal, with_office }
 import ./scenes { with_cited_mine }
 
 with scenarios, Keys, keys.KeyChecks = office.fake_keys()
@@ -11,9 +11,9 @@ test "a company is registered once, under one spelling of its number" {
     expect staff.get("/companies/{acme}").text_at("name") == "Name of ACME-1"
     expect staff.get("/companies?number=ACME-1").int_at("items.size") == 1
     expect staff.get("/companies/99").status() == 404
-    expect refusal(staff.registrar.post("/companies", listing("ACME-1"))) == "409 number_taken"
-    expect staff.registrar.post("/companies", listing("acme-1")).status() == 400
-    expect staff.inspector.post("/companies", listing("COAL")).status() == 403
+    expect refusal(staff.registrar.post("/companies", registration("ACME-1"))) == "409 number_taken"
+    expect staff.registrar.post("/companies", registration("acme-1")).status() == 400
+    expect staff.inspector.post("/companies", registration("COAL")).status() == 403
   })
 }
 
@@ -23,14 +23,14 @@ test "a mine is registered once" {
     expect staff.get("/mines/{pit}").text_at("number") == "46-01437"
     expect staff.get("/mines?number=46-01437").int_at("items.0.id") == pit
     expect staff.get("/mines?number=46-0").int_at("items.size") == 0
-    expect refusal(staff.registrar.post("/mines", listing("46-01437"))) == "409 number_taken"
+    expect refusal(staff.registrar.post("/mines", registration("46-01437"))) == "409 number_taken"
   })
 }
 
 test "each register has its own numbers" {
   with_cited_mine((staff, _) => {
-    company = added(staff.registrar.post("/companies", listing("9001")))
-    mine = added(staff.registrar.post("/mines", listing("9001")))
+    company = added(staff.registrar.post("/companies", registration("9001")))
+    mine = added(staff.registrar.post("/mines", registration("9001")))
 
     for (path, noun, id, other_id) in [
       ("/companies", "company", company, mine),
@@ -39,7 +39,7 @@ test "each register has its own numbers" {
       found = staff.get("{path}?number=9001&on=2000-01-01")
       expect found.int_at("items.size") == 1 and found.int_at("items.0.id") == id
 
-      second = staff.registrar.post(path, listing("9001"))
+      second = staff.registrar.post(path, registration("9001"))
       expect refusal(second) == "409 number_taken"
       expect second.text_at("error") == "another {noun} has that number"
 

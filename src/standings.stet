@@ -53,7 +53,7 @@ pub fn evidence(view: Viewpoint, edit tx: Tx, id: Int) -> Evidence {
   facts = tallies.facts_about(edit tx, view, policy, [id])
   standing = facts.tally().standing(id)
 
-  (visits, findings) = facts.charged_to(id)
+  (visits, findings) = facts.evidence_for(id)
   cited = tx.all<Citation>("""
     select * from {citations.issued(view)} where id = any({findings.map(finding => finding.id)}) order by id
     """)

@@ -1,16 +1,17 @@
-// Inspectors enter their visits, one for each day at a mine.
+// Inspectors enter their visits. A mine may have several on one day, but an inspector can't enter
+// the same one twice.
 import json { Json }
 import server/db { Page, Tx }
 import server/http { Created }
 import server/verbs { Verbs }
 import ./access { Router, Writer }
-import ./fields { Added, Day, Paging }
+import ./fields { Added, Day, HoursAtMine, Paging }
 import ./ledger { Viewpoint }
 import ./ownership
 import ./records
 import ./register
 import ./rules/tally { Visit }
-import ./rules/thresholds { Hours, Window }
+import ./rules/thresholds { Window }
 
 pub fn add_routes(edit router: Router) {
   router.change("POST /mines/:id/visits", add_visit)
@@ -25,9 +26,7 @@ pub fn visits_during(edit tx: Tx, view: Viewpoint, window: Window, mine_ids: [In
     """)
 }
 
-// A team's hours are added together, so they may pass 24.
-pub type VisitHours = Hours where 0 < it <= 10_000
-data NewVisit is Json { day: Day, hours: VisitHours }
+data NewVisit is Json { day: Day, hours: HoursAtMine }
 
 fn add_visit(caller: Writer, edit tx: Tx, id: Int, new: NewVisit) -> Created<Added> {
   draft = ledger.begin(edit tx, caller, :visit)

@@ -67,7 +67,9 @@ pub fn enter_records_and_orders(staff: Office, edit rng: Rng) -> History {
 fn registered(staff: Office) -> Model {
   Model {
     companies: ["A", "B", "C", "D"].map(number => staff.company(number)),
-    mines: ["M", "N"].map(number => added(staff.registrar.post("/mines", office.listing(number)))),
+    mines: ["M", "N"].map(
+      number => added(staff.registrar.post("/mines", office.registration(number)))
+    ),
   }
 }
 

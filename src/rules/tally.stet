@@ -66,7 +66,7 @@ fn Facts.is_current(self, finding: Finding) -> Bool {
 }
 
 // The companies whose figures the citation bears on.
-fn Facts.answering_for(self, finding: Finding) -> List<Int> {
+fn Facts.companies_affected_by(self, finding: Finding) -> List<Int> {
   // Whichever day it's counted by, it's charged by the day that it occurred.
   claim every id: Int {
     result.has(id)
@@ -79,7 +79,7 @@ fn Facts.answering_for(self, finding: Finding) -> List<Int> {
 }
 
 // The companies that were over this mine on this day, if that's in the window.
-pub fn Facts.charged(self, mine_id: Int, day: Date) -> List<Int> {
+pub fn Facts.companies_over_in_window(self, mine_id: Int, day: Date) -> List<Int> {
   claim every id: Int {
     result.has(id)
       == (@window.first_day <= day <= @window.last_day
@@ -108,13 +108,15 @@ fn Facts.count_citations(self, status: Status) -> Totals {
   // other.
   claim every id: Int {
     total(result, id) == @findings.count(finding => {
-      @status_of(finding) == status and @answering_for(finding).has(id)
+      @status_of(finding) == status and @companies_affected_by(finding).has(id)
     })
   }
 
   var totals = Totals()
   for finding in @findings {
-    if @status_of(finding) == status { add_to_each(edit totals, @answering_for(finding), 1) }
+    if @status_of(finding) == status {
+      add_to_each(edit totals, @companies_affected_by(finding), 1)
+    }
   }
 
   totals
@@ -123,16 +125,17 @@ fn Facts.count_citations(self, status: Status) -> Totals {
 // In hundredths of an hour.
 fn Facts.sum_hours(self) -> Totals {
   claim every id: Int {
-    total(result, id) == @visits.sum(visit => if @charged(visit.mine_id, visit.day).has(id) {
-      visit.hours.units
-    } else {
-      0
-    })
+    total(result, id)
+      == @visits.sum(visit => if @companies_over_in_window(visit.mine_id, visit.day).has(id) {
+        visit.hours.units
+      } else {
+        0
+      })
   }
 
   var totals = Totals()
   for visit in @visits {
-    add_to_each(edit totals, @charged(visit.mine_id, visit.day), visit.hours.units)
+    add_to_each(edit totals, @companies_over_in_window(visit.mine_id, visit.day), visit.hours.units)
   }
 
   totals
@@ -145,13 +148,13 @@ pub type Tally { violations: Totals, under_appeal: Totals, hours: Totals }
 pub fn Facts.tally(self) -> Tally {
   claim every id: Int {
     result.standing(id).violations == @findings.count(finding => {
-      @status_of(finding) == :final and @answering_for(finding).has(id)
+      @status_of(finding) == :final and @companies_affected_by(finding).has(id)
     })
   }
 
   claim every id: Int {
     result.standing(id).under_appeal == @findings.count(finding => {
-      @status_of(finding) == :under_appeal and @answering_for(finding).has(id)
+      @status_of(finding) == :under_appeal and @companies_affected_by(finding).has(id)
     })
   }
 
@@ -162,7 +165,7 @@ pub fn Facts.tally(self) -> Tally {
 
   claim every id: Int {
     result.standing(id).hours.units
-      == @visits.sum(visit => if @charged(visit.mine_id, visit.day).has(id) {
+      == @visits.sum(visit => if @companies_over_in_window(visit.mine_id, visit.day).has(id) {
         visit.hours.units
       } else {
         0
@@ -206,7 +209,7 @@ pub proof fn a_lost_appeal_counts_for_a_whole_window(
   prove facts.status_of(finding) == :final
   prove facts.window.has(ruling.day) == (days_since < policy.window_days)
   prove facts.is_current(finding) == (days_since < policy.window_days)
-  prove facts.answering_for(finding).has(company_id) == (days_since < policy.window_days)
+  prove facts.companies_affected_by(finding).has(company_id) == (days_since < policy.window_days)
 }
 
 pub fn Tally.standing(self, company_id: Int) -> Standing {
@@ -221,7 +224,7 @@ pub fn Tally.standing(self, company_id: Int) -> Standing {
 }
 
 fn Facts.is_evidence_for(self, finding: Finding, company_id: Int) -> Bool {
-  claim (result and @is_current(finding)) == @answering_for(finding).has(company_id)
+  claim (result and @is_current(finding)) == @companies_affected_by(finding).has(company_id)
   claim if result and @status_of(finding) == :under_appeal { @is_current(finding) }
 
   (@window.has(finding.occurred_on) or @is_current(finding))
@@ -230,17 +233,18 @@ fn Facts.is_evidence_for(self, finding: Finding, company_id: Int) -> Bool {
 
 // The visits and citations that a company's figures rest on, and its other citations that occurred
 // in the window.
-pub fn Facts.charged_to(self, company_id: Int) -> (List<Visit>, List<Finding>) {
+pub fn Facts.evidence_for(self, company_id: Int) -> (List<Visit>, List<Finding>) {
   claim every visit: Visit {
     result.0.has(visit)
-      == (@visits.has(visit) and @charged(visit.mine_id, visit.day).has(company_id))
+      == (@visits.has(visit)
+        and @companies_over_in_window(visit.mine_id, visit.day).has(company_id))
   }
 
   claim every finding: Finding {
     result.1.has(finding)
       == (@findings.has(finding)
-        and (@answering_for(finding).has(company_id)
-          or @charged(finding.mine_id, finding.occurred_on).has(company_id)))
+        and (@companies_affected_by(finding).has(company_id)
+          or @companies_over_in_window(finding.mine_id, finding.occurred_on).has(company_id)))
   }
 
   // Anyone who adds them up gets the company's figures.
@@ -261,7 +265,7 @@ pub fn Facts.charged_to(self, company_id: Int) -> (List<Visit>, List<Finding>) {
   proof evidence_adds_up(self, @findings, company_id)
 
   (
-    @visits.filter(visit => @charged(visit.mine_id, visit.day).has(company_id)),
+    @visits.filter(visit => @companies_over_in_window(visit.mine_id, visit.day).has(company_id)),
     @findings.filter(finding => @is_evidence_for(finding, company_id)),
   )
 }
@@ -271,11 +275,12 @@ proof fn evidence_adds_up(facts: Facts, findings: [Finding], company_id: Int) {
   spec shown = findings.filter(finding => facts.is_evidence_for(finding, company_id))
   claim shown.count(finding => facts.status_of(finding) == :final and facts.is_current(finding))
     == findings.count(
-      finding => facts.status_of(finding) == :final and facts.answering_for(finding).has(company_id)
+      finding => facts.status_of(finding) == :final
+        and facts.companies_affected_by(finding).has(company_id)
     )
   claim shown.count(finding => facts.status_of(finding) == :under_appeal) == findings.count(
     finding => facts.status_of(finding) == :under_appeal
-      and facts.answering_for(finding).has(company_id)
+      and facts.companies_affected_by(finding).has(company_id)
   )
 
   if findings.size > 0 {

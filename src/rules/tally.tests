@@ -46,7 +46,7 @@ test "by the final day, a citation from before the window counts if it became fi
   by_final_day = facts(cited_on: [1, 2, 22, 23], count_by: :final_day)
   expect by_final_day.tally().standing(40)
     == Standing { company_id: 40, violations: 2, under_appeal: 0, hours: 5 }
-  expect by_final_day.charged_to(40).1.map(finding => finding.id) == [2, 22, 23]
+  expect by_final_day.evidence_for(40).1.map(finding => finding.id) == [2, 22, 23]
 }
 
 test "by the final day, an old appeal stays with the seller, whether it's open or lost" {
