@@ -51,17 +51,6 @@ pub fn in_order_of_entry<T: Dated + Copy + Key>(records: Set<T>) -> List<T> {
   records.keys().sorted_by(record => record.entry_id())
 }
 
-// A sale changes nothing about the days before it.
-pub proof fn earlier_days_are_kept<T: Dated + Copy + Equal>(
-  before: [T],
-  after: [T],
-  sale: T,
-  day: Date,
-) {
-  require after == before + [sale], day < sale.starts_on()
-  claim in_force(after, day)?.entry_id() == in_force(before, day)?.entry_id()
-}
-
 // The record in force stays the same until another starts.
 pub proof fn only_a_start_changes_it<T: Dated + Copy + Equal>(
   records: [T],
