@@ -32,27 +32,32 @@ README.md explains the words that these rules use.
 - A company has at most 100 direct parents, and can't be above itself on any day.
 - The window ends with the day that's asked about. A company that has enough violations in it and no hours is listed.
 - A null `count_by` gets 400.
+- Under `final_day`, a company's evidence shows its citations that count, are under appeal however old, or occurred in the window. Under `violation_day`, it has only those that occurred in the window.
 
 ### Visits, citations and appeals
 - A visit or a violation needs an operator on its day.
 - Visits, appeal steps and fixes can't be dated in the future.
+- A visit gets 409 `already_entered` if the same account has a standing visit with the same mine, day and hours. Its other refusals come first, and a retry under its key still gets the first reply. Copies that an earlier version accepted go on counting until they're withdrawn.
 - A citation is issued on its visit's day, even if it's entered later. It needs thresholds in force on that day, whose `appeal_days` fix its deadline for good.
 - Filings and rulings alternate, in order of date. So a ruling can itself be appealed, though an upheld citation counts at once.
 - A late appeal is accepted, and the citation stops counting until there's a ruling.
 - Cancelling a citation leaves its hazard open.
 
 ### Corrections
-- Records of control, thresholds, visits, citations, fixes, orders, releases and a citation's last appeal step can be withdrawn. Companies, mines, decisions, withdrawals and reinstatements can't.
+- Records of control, thresholds, visits, citations, fixes, orders, releases and a citation's last appeal step can be withdrawn. Companies, mines, decisions, withdrawals and reinstatements get 409 `permanent`.
 - A withdrawal is refused if it would leave a visit or a violation with no operator, or close a loop of owners.
 - Withdrawing a visit takes away its hours, but its citations stand. To correct the hours, withdraw the visit and enter it again.
-- A withdrawn citation is gone from every day's figures, evidence and lists, and needs no operator. Its visit stands. Only the ledger, earlier decisions and an earlier `as_of` still show it.
-- Every withdrawal of a citation has the citation's id in `withdraws`, even one that follows a reinstatement.
+- A citation's appeal steps and its fix have to be withdrawn before it can be, or the answer is 409 `citation_in_use`.
+- A withdrawn citation is gone from every day's figures, evidence and lists, needs no operator, and frees its number. Its visit stands. Only the ledger, earlier decisions and an earlier `as_of` still show it.
 - Only a citation can be reinstated. That can be done any number of times, even if its visit has been withdrawn, and its time to appeal has run on meanwhile.
+- A reinstatement is refused with 409 `not_withdrawn`, `no_operator` or, if a standing citation now has its number, `number_taken`, in that order.
 - Reinstating a citation undoes nothing that was entered while it was withdrawn, so a release from then stands.
+- A reinstatement's entry has the `kind` `citation`, and the citation's id in `reinstates`. To undo it, the citation is withdrawn again, and that entry too has the citation's id in `withdraws`.
 
 ### Decisions, orders and releases
-- An order's `due_by` may already have passed. `out_of_order` is checked before `already_ordered`.
-- Releasing a company that isn't registered gets `not_listed`. A release while no thresholds are in force gets 409 `no_policy`, after the checks for `not_listed` and `already_released`.
+- An order applies from its decision's day, whenever it's entered. Its `due_by` may already have passed, but has to be after that day. It's refused with 409 `out_of_order` or `already_ordered`, in that order.
+- A release is refused with 409 `not_listed`, `already_released`, `no_policy` or `still_listed`, in that order. A company that isn't registered gets `not_listed`.
+- A decision's order shows its `id`, `hours` and `due_by`, or gets 404 if none stands. Its releases are those that had begun by the day that's asked about, by id. Each has `id`, `company_id`, `since`, `reason` and `listed`, which is false if no thresholds are then in force.
 - A release stands if the order is withdrawn or replaced.
 - Of two decisions on one day, the one that was entered first gets a visit's hours first. When their orders were entered plays no part, so a late order for an earlier decision can take hours from an inspection that was done.
 - A mine that an order first covers after `due_by` has no inspection, so its visits' hours all go to other orders.
@@ -61,5 +66,7 @@ README.md explains the words that these rules use.
 - A read's `on` can't be in the future. `as_of` without `on` shows the day on which that entry was made.
 - `on` leaves later decisions out of the list of them, but doesn't affect one that's read by its id, its evidence or its order.
 - `on` doesn't shorten the ledger, the registers, or the histories of control and thresholds, which include records that are still to start. Only `as_of` does.
-- `unknown_name` for a query comes after 401, the 403 of an admin's route, and the 404 or 405 of a route that doesn't exist. It comes before any other refusal, even for an empty value that's earlier in the query.
+- Only the registers' lists take `number`, and only `/inspections` takes its filters. `GET /accounts` takes just `after` and `limit`, and writes take no query names. Case matters, and `unknown_name` has the first wrong name in `field`.
+- An empty query value gets 400, with its name in `field`, except that an empty `after` gives the first page.
+- `unknown_name` comes after 401, the 403 of an admin's route, and the 404 or 405 of a route that doesn't exist. It comes before any other refusal, even for an empty value that's earlier in the query.
 - A token stops working as soon as it's revoked or replaced, even for a request that's still being sent. A revocation waits for the changes that are already under way with that token.

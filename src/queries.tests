@@ -72,7 +72,7 @@ const names: List<Text> = [
   "on", "as_of", "after", "limit", "number", "status", "decision_id", "mine_id", "company_id",
 ]
 
-// The names that a route should take, going by README.md and by what the route replies.
+// The names that a route should take, going by NOTES.md and by what the route replies.
 fn names_for(method: Str, pattern: Str, path: Str) -> List<Text> {
   if method != "GET" { return [] }
 
