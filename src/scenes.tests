@@ -20,8 +20,8 @@ pub fn with_cited_mine(
     move_clock(day * time.days_between(date("2027-03-01"), date(today)))
     _ = added(staff.set_policy("2000-01-01", min_violations: 1, count_by: count_by))
     (a, b) = (staff.company("A"), staff.company("B"))
-    m = staff.mine("M", a)
-    operator_record = staff.get("/mines/{m}/operators").int_at("items.0.id")
+    m = added(staff.registrar.post("/mines", office.registration("M")))
+    operator_record = added(staff.sell(m, a, "2020-01-01"))
     visit = added(staff.visit(m, visited_on))
     citation = added(staff.cite(visit, "9001"))
     scene(staff, CitedMine { a, b, m, operator_record, visit, citation })
