@@ -213,7 +213,7 @@ Some people are trusted.
 - An admin is trusted with everyone's token, and so could enter records under another person's name. Changes of token aren't in the ledger.
 - Whoever can write directly to the database is trusted too. It has no rules about the rows that are added, and evidence has no digest. A row that's added under an earlier entry's number can change a decision's evidence.
 
-Large records take time. The scripts in test/ try 15,000 mines, with 200,000 visits and as many citations in the window, and very long histories of owners.
+Large records take time. The scripts in slow/, which are run by hand, try 15,000 mines, with 200,000 visits and as many citations in the window. test/many_owners.py tries very long histories of owners.
 - The list takes 2 to 3 seconds at that size, and other writes wait that long while a decision is made. With 2 million more citations that were settled long ago, it takes about a second longer.
 - A page of inspections takes 1 to 2 seconds with four orders that each cover every mine, or about 7 with those older citations. The time grows with the orders, unless `mine_id` or `company_id` limits the work. With 156 orders that each cover 15,000 mines, an unfiltered `/inspections` gets 507.
 - A sale is slow if the company has ever owned one of its owners, and other writes wait for it. That takes about half a second for 100 parents with 50 records each, and 6 seconds with 500.

@@ -1,8 +1,16 @@
 #!/usr/bin/env python3
-"""Runs the built server on a large country's year of records, with many people writing at once."""
+"""Runs the built server on a large country's year of records, with many people writing at once.
+
+It takes a minute or two, and needs an empty database. After `stet build`, run:
+
+    DATA=$(mktemp -d) PROGRAM=tmp/main URL=http://127.0.0.1:8080 kit/bin/with-database slow/national_scale.py
+"""
+import pathlib
+import sys
 from concurrent.futures import ThreadPoolExecutor
 from datetime import date
 
+sys.path.insert(0, str(pathlib.Path(__file__).resolve().parents[1] / "test"))
 from country import COMPANIES, OLD, VISITS, load_records, set_policy
 from harness import call, hire, run_sql, serving, timed
 
